@@ -1,0 +1,89 @@
+// What a pile is made of: how much of each batch it holds, oldest first.
+import sorted { SortedMap }
+import time { Date }
+
+pub type Kg = Int where it >= 0
+
+// The weight of something that's there, such as a load.
+pub type Weight = Int where it >= 1
+
+// One load that came through the gate. Its storage clock runs from `arrived`, wherever it goes.
+// Batches are ordered by these fields, so `number` keeps a day's loads in the order they came.
+pub data Batch { arrived: Date, number: Size, ticket: Text }
+
+pub Batch is Ordered
+
+// The part of a batch that lies in one pile.
+pub data Lot { batch: Batch, kg: Weight }
+
+pub type Stock { weights: SortedMap<Batch, Weight>, pub readonly kg: Kg }
+  claim @weights.is_valid()
+  claim @kg == @weights.entries().sum(entry => entry.value)
+
+pub spec fn Stock.kg_of(self, batch: Batch) -> Int {
+  @weights.entries().sum(entry => if entry.key == batch { entry.value } else { 0 })
+}
+
+pub fn Stock.empty() -> Stock {
+  claim result.kg == 0
+  claim every batch: Batch { result.kg_of(batch) == 0 }
+
+  Stock { weights: SortedMap.new(), kg: 0 }
+}
+
+pub fn Stock.add(edit self, take batch: Batch, kg: Weight) {
+  claim @kg == old @kg + kg
+  claim every other: Batch {
+    @kg_of(other) == (old self).kg_of(other) + if other == old batch { kg } else { 0 }
+  }
+
+  held: Int = @weights.get(batch) else 0
+  _ = @weights.put(batch, held + kg)
+  @kg += kg
+}
+
+// Takes out `kg`, oldest batches first.
+pub fn Stock.draw(edit self, kg: Weight) -> Stock {
+  require kg <= @kg
+  claim result.kg == kg and @kg == old @kg - kg
+  claim every batch: Batch {
+    @kg_of(batch) + result.kg_of(batch) == (old self).kg_of(batch)
+  }
+
+  var drawn = Stock.empty()
+  while drawn.kg < kg {
+    lot = @pop_oldest()
+    wanted = kg - drawn.kg
+    if lot.kg > wanted { @add(lot.batch, lot.kg - wanted) }
+    drawn.add(lot.batch, min(lot.kg, wanted))
+  }
+
+  drawn
+}
+
+pub fn Stock.absorb(edit self, take other: Stock) {
+  claim @kg == old @kg + old other.kg
+  claim every batch: Batch {
+    @kg_of(batch) == (old self).kg_of(batch) + (old other).kg_of(batch)
+  }
+
+  while other.kg > 0 {
+    lot = other.pop_oldest()
+    @add(lot.batch, lot.kg)
+  }
+}
+
+fn Stock.pop_oldest(edit self) -> Lot {
+  require @kg > 0
+  claim @kg == old @kg - result.kg
+  claim every batch: Batch {
+    @kg_of(batch) == (old self).kg_of(batch) - if batch == result.batch { result.kg } else { 0 }
+  }
+
+  oldest = @weights.pop_first() else panic("stock that has weight has a batch")
+  @kg -= oldest.value
+  Lot { batch: oldest.key, kg: oldest.value }
+}
+
+// Lists the batches, oldest first.
+pub fn Stock.lots(self) -> List<Lot> { @weights.iter().map((batch, kg) => Lot { batch, kg }) }
