@@ -1,0 +1,61 @@
+// The piles in a yard, by name. A pile exists for as long as there's something in it.
+import ./quality { Quality }
+import ./stock { Batch, Stock, Weight }
+
+pub data Pile { stock: Stock, quality: Quality }
+
+pub type Piles { pub readonly by_name: Map<Text, Pile> }
+  claim every _, pile in @by_name { pile.stock.kg > 0 }
+
+pub spec fn Piles.total_kg(self) -> Int { @by_name.values().sum(pile => pile.stock.kg) }
+
+pub spec fn Piles.kg_of(self, batch: Batch) -> Int {
+  @by_name.values().sum(pile => pile.stock.kg_of(batch))
+}
+
+pub fn Piles.empty() -> Piles { Piles { by_name: Map() } }
+
+pub fn Piles.kg_in(self, name: Str) -> Int { @by_name.get(name)?.stock.kg else 0 }
+
+// Takes `kg` out of a pile. What's known about the pile goes with it.
+pub fn Piles.draw(edit self, name: Str, kg: Weight) -> Pile {
+  require kg <= @kg_in(name)
+  claim result.stock.kg == kg
+  claim @total_kg() == (old self).total_kg() - kg
+  claim @kg_in(name) == (old self).kg_in(name) - kg
+  claim every batch: Batch {
+    @kg_of(batch) + result.stock.kg_of(batch) == (old self).kg_of(batch)
+  }
+
+  claim every other: Text {
+    other == name or identical(@by_name.get(other), (old @by_name).get(other))
+  }
+
+  var pile = @by_name.swap_remove(name) else panic("a pile that has weight exists")
+  if kg == pile.stock.kg { return pile }
+
+  drawn = Pile { stock: pile.stock.draw(kg), quality: pile.quality }
+  @by_name[name] = pile
+  drawn
+}
+
+// Tips material on a pile, or starts a pile with it.
+pub fn Piles.tip(edit self, name: Str, take added: Pile) {
+  require added.stock.kg > 0
+  claim @total_kg() == (old self).total_kg() + old added.stock.kg
+  claim @kg_in(name) == (old self).kg_in(name) + old added.stock.kg
+  claim every batch: Batch {
+    @kg_of(batch) == (old self).kg_of(batch) + (old added).stock.kg_of(batch)
+  }
+
+  claim every other: Text {
+    other == name or identical(@by_name.get(other), (old @by_name).get(other))
+  }
+
+  if edit @by_name.get(name) is some(pile) {
+    pile.quality.mix(added.quality)
+    pile.stock.absorb(added.stock)
+  } else {
+    @by_name[name] = added
+  }
+}
