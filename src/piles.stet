@@ -1,5 +1,5 @@
 // The piles in a yard, by name. A pile exists for as long as there's something in it.
-import ./quality { Quality }
+import ./quality { Quality, Verdict }
 import ./stock { Batch, Stock, Weight }
 
 pub data Pile { stock: Stock, quality: Quality }
@@ -16,6 +16,18 @@ pub spec fn Piles.kg_of(self, batch: Batch) -> Int {
 pub fn Piles.empty() -> Piles { Piles { by_name: Map() } }
 
 pub fn Piles.kg_in(self, name: Str) -> Int { @by_name.get(name)?.stock.kg else 0 }
+
+pub fn Piles.is_product(self, name: Str) -> Bool { @by_name.get(name)?.quality.status == :product }
+
+// Whether everything in the pile was there to be sampled.
+pub spec fn Piles.is_covered(self, name: Str, sample: Str) -> Bool {
+  @by_name.get(name) is some(pile) and pile.quality.covered_by.has(sample)
+}
+
+// Whether anything in the pile was there to be sampled.
+pub spec fn Piles.is_touched(self, name: Str, sample: Str) -> Bool {
+  @by_name.get(name) is some(pile) and pile.quality.touched_by.has(sample)
+}
 
 // Takes `kg` out of a pile. What's known about the pile goes with it.
 pub fn Piles.draw(edit self, name: Str, kg: Weight) -> Pile {
@@ -58,4 +70,23 @@ pub fn Piles.tip(edit self, name: Str, take added: Pile) {
   } else {
     @by_name[name] = added
   }
+}
+
+pub fn Piles.take_sample(edit self, name: Str, sample: Str) {
+  require @by_name.get(name) is some(sampled) and sampled.quality.status != :rubble
+
+  edit pile = @by_name.get(name) else panic("the pile was required to exist")
+  pile.quality.take_sample(sample)
+}
+
+// The sampled material may be in any pile by now.
+pub fn Piles.apply_result(edit self, sample: Str, verdict: Verdict) {
+  claim every name: Text { @kg_in(name) == (old self).kg_in(name) }
+  claim every name: Text {
+    every other: Text {
+      @is_touched(name, other) == (other != sample and (old self).is_touched(name, other))
+    }
+  }
+
+  for _, edit pile in @by_name { pile.quality.apply_result(sample, verdict) }
 }

@@ -68,6 +68,10 @@ pub fn Quality.apply_result(edit self, sample: Str, verdict: Verdict) {
     :failed => old @status == :product and not (old @touched_by).has(sample)
   }
 
+  claim every other: Text {
+    @touched_by.has(other) == (other != sample and (old @touched_by).has(other))
+  }
+
   was_covered = @covered_by.swap_remove(sample)
   was_touched = @touched_by.swap_remove(sample)
   match verdict {

@@ -1,13 +1,16 @@
 // A yard's books. Record what happened, in order, and then ask about the result.
 import time { Date }
 import ./piles { Pile, Piles }
-import ./quality { Quality }
+import ./quality { Quality, Verdict }
 import ./stock { Batch, Kg, Stock, Weight }
 
 pub type Event =
   | load(ticket: Text, pile: Text, kg: Weight)
   | crush(source: Text, target: Text, kg: Weight)
   | move(source: Text, target: Text, kg: Weight)
+  | sample(sample: Text, pile: Text)
+  | lab_result(sample: Text, verdict: Verdict)
+  | sell(pile: Text, kg: Weight)
   | dispose(pile: Text, kg: Weight)  // It leaves the yard without being sold as product.
 
 pub type Refusal =
@@ -16,6 +19,11 @@ pub type Refusal =
   | total_too_large
   | no_such_pile(pile: Text)
   | not_enough(pile: Text, held: Int)
+  | not_crushed(pile: Text)
+  | sample_reused(sample: Text)
+  | no_such_sample(sample: Text)
+  | result_repeated(sample: Text)
+  | still_waste(pile: Text)
 
 Refusal is Shown {
   fn text(self) -> Text {
@@ -25,19 +33,28 @@ Refusal is Shown {
       :total_too_large => "the total delivered is too large to count"
       :no_such_pile(pile) => "there's nothing in pile {pile}"
       :not_enough(pile, held) => "pile {pile} holds only {held.with_commas()} kg"
+      :not_crushed(pile) => "pile {pile} has uncrushed rubble in it, so it can't be sampled"
+      :sample_reused(sample) => "sample {sample} has already been taken"
+      :no_such_sample(sample) => "sample {sample} was never taken"
+      :result_repeated(sample) => "sample {sample} already has a result"
+      :still_waste(pile) => "pile {pile} counts as waste, so it can't be sold"
     }
   }
 }
+
+type SampleState = at_lab | reported
 
 pub type Yard {
   pub readonly today: Date = Date { year: 0, month: 1, day: 1 },
   pub readonly piles: Piles,
   pub readonly delivered_kg: Kg = 0,
+  pub readonly sold_kg: Kg = 0,
   pub readonly disposed_kg: Kg = 0,
   tickets: Set<Text> = Set(),
+  samples: Map<Text, SampleState> = Map(),
 }
   // No kilogram appears or vanishes.
-  claim @delivered_kg == @piles.total_kg() + @disposed_kg
+  claim @delivered_kg == @piles.total_kg() + @sold_kg + @disposed_kg
 
 pub fn Yard.new() -> Yard { Yard { piles: Piles.empty() } }
 
@@ -61,11 +78,23 @@ pub fn Yard.record(edit self, date: Date, event: Event) fails Refusal {
       match event {
         :load(ticket, _, kg) =>
           gain == 0 or (gain == kg and batch.ticket == ticket and batch.arrived == date)
-        :dispose(_, _) => gain <= 0
+        :sell(_, _) | :dispose(_, _) => gain <= 0
         else => gain == 0
       }
     }
   }
+
+  // Product can be sold, and nothing else can.
+  claim if event is :sell(pile, kg) {
+    succeeds
+      == (date >= old @today and (old @piles).is_product(pile) and kg <= (old @piles).kg_in(pile))
+  }
+
+  claim @sold_kg == old @sold_kg + if succeeds and event is :sell(_, kg) { kg } else { 0 }
+
+  claim if succeeds { product_has_passed(old @piles, event, @piles) }
+  claim if succeeds { cover_is_complete(old @piles, event, @piles) }
+  claim if succeeds { samples_follow_material(old @piles, event, @piles) }
 
   if date < @today { fail :out_of_order(@today) }
 
@@ -81,6 +110,14 @@ pub fn Yard.record(edit self, date: Date, event: Event) fails Refusal {
       @check_holds(source, kg)
       moved = @piles.draw(source, kg)
       @piles.tip(target, moved)
+    }
+    :sample(sample, pile) => @take_sample(sample, pile)
+    :lab_result(sample, verdict) => @apply_result(sample, verdict)
+    :sell(pile, kg) => {
+      @check_holds(pile, kg)
+      if not @piles.is_product(pile) { fail :still_waste(pile) }
+      _ = @piles.draw(pile, kg)
+      @sold_kg += kg
     }
     :dispose(pile, kg) => {
       @check_holds(pile, kg)
@@ -101,8 +138,55 @@ spec fn kg_tipped(event: Event, name: Text) -> Int {
 
 spec fn kg_drawn(event: Event, name: Text) -> Int {
   match event {
-    :crush(source, _, kg) | :move(source, _, kg) | :dispose(source, kg) if source == name => kg
+    :crush(source, _, kg) | :move(source, _, kg) if source == name => kg
+    :sell(source, kg) | :dispose(source, kg) if source == name => kg
     else => 0
+  }
+}
+
+// Says exactly which piles are product after an event. Only a pass makes product of waste.
+spec fn product_has_passed(was: Piles, event: Event, now: Piles) -> Bool {
+  every name: Text {
+    now.is_product(name) == match event {
+      :load(_, target, _) | :crush(_, target, _) if target == name => false
+      :move(source, target, _) if target == name =>
+        was.is_product(source) and (was.is_product(name) or was.kg_in(name) == 0)
+      :lab_result(sample, :passed) => was.is_product(name) or was.is_covered(name, sample)
+      :lab_result(sample, :failed) => was.is_product(name) and not was.is_touched(name, sample)
+      else => was.is_product(name) and now.kg_in(name) > 0
+    }
+  }
+}
+
+// A sample never covers a pile that holds anything which wasn't there when it was taken.
+spec fn cover_is_complete(was: Piles, event: Event, now: Piles) -> Bool {
+  every name: Text {
+    every sample: Text {
+      if now.is_covered(name, sample) {
+        match event {
+          :sample(taken, pile) if taken == sample and pile == name => true
+          :load(_, target, _) | :crush(_, target, _) if target == name => false
+          :move(source, target, _) if target == name => was.is_covered(source, sample)
+            and (was.is_covered(name, sample) or was.kg_in(name) == 0)
+          else => was.is_covered(name, sample)
+        }
+      }
+    }
+  }
+}
+
+// Until its result comes, a sample is tied to just the piles that its material has reached.
+spec fn samples_follow_material(was: Piles, event: Event, now: Piles) -> Bool {
+  every name: Text {
+    every sample: Text {
+      now.is_touched(name, sample) == match event {
+        :sample(taken, pile) if taken == sample and pile == name => true
+        :lab_result(reported, _) if reported == sample => false
+        :crush(source, target, _) | :move(source, target, _) if target == name =>
+          was.is_touched(source, sample) or was.is_touched(name, sample)
+        else => was.is_touched(name, sample) and now.kg_in(name) > 0
+      }
+    }
   }
 }
 
@@ -116,6 +200,23 @@ fn Yard.receive(edit self, date: Date, ticket: Str, pile: Str, kg: Weight) fails
   load.add(Batch { arrived: date, number: @tickets.size, ticket }, kg)
   @piles.tip(pile, Pile { stock: load, quality: Quality.of_rubble() })
   @tickets.add(ticket)
+}
+
+fn Yard.take_sample(edit self, sample: Str, name: Str) fails Refusal {
+  if @samples.has(sample) { fail :sample_reused(sample) }
+  pile = @piles.by_name.get(name) else fail :no_such_pile(name)
+  if pile.quality.status == :rubble { fail :not_crushed(name) }
+
+  @piles.take_sample(name, sample)
+  @samples[sample] = :at_lab
+}
+
+fn Yard.apply_result(edit self, sample: Str, verdict: Verdict) fails Refusal {
+  state = @samples.get(sample) else fail :no_such_sample(sample)
+  if state == :reported { fail :result_repeated(sample) }
+
+  @piles.apply_result(sample, verdict)
+  @samples[sample] = :reported
 }
 
 fn Yard.check_holds(self, pile: Str, kg: Weight) fails Refusal {

@@ -50,3 +50,64 @@ test "what can't have happened is refused" {
   expect yard.record(january(6), :crush("intake", "bay", 1001)) fails :not_enough("intake", 1000)
   expect yard == yard_with_rubble()
 }
+
+// Has 400 kg of rubble in intake, and 600 kg of product in type1.
+fn yard_with_product() -> Yard {
+  var yard = yard_with_rubble()
+  yard.record(january(6), :crush("intake", "type1", 600))
+  yard.record(january(6), :sample("S1", "type1"))
+  yard.record(january(7), :lab_result("S1", :passed))
+  yard
+}
+
+test "adding untested material to a passed pile blocks sales until it passes again" {
+  var yard = yard_with_product()
+  yard.record(january(8), :sell("type1", 100))
+  yard.record(january(8), :crush("intake", "type1", 1))
+  expect yard.record(january(8), :sell("type1", 100)) fails :still_waste("type1")
+  yard.record(january(8), :sample("S2", "type1"))
+  expect yard.record(january(8), :sell("type1", 100)) fails :still_waste("type1")
+  yard.record(january(9), :lab_result("S2", :passed))
+  yard.record(january(9), :sell("type1", 100))
+  expect yard.describe("type1") == "product T1@4=400 T2@5=1"
+  expect yard.sold_kg == 200
+}
+
+test "a pass follows the sampled material, but not into a pile that has anything else" {
+  var yard = yard_with_rubble()
+  yard.record(january(6), :crush("intake", "a", 600))
+  yard.record(january(6), :crush("intake", "mixed", 400))
+  yard.record(january(6), :sample("S1", "a"))
+  yard.record(january(7), :move("a", "b", 100))
+  yard.record(january(7), :move("a", "mixed", 100))
+  yard.record(january(8), :lab_result("S1", :passed))
+  expect ["a", "b", "mixed"].filter(name => yard.piles.is_product(name)) == ["a", "b"]
+}
+
+test "a fail reaches product that was moved while the sample was at the lab" {
+  var yard = yard_with_product()
+  yard.record(january(8), :move("type1", "before", 100))
+  yard.record(january(8), :sample("S2", "type1"))
+  yard.record(january(8), :move("type1", "after", 500))
+  yard.record(january(9), :lab_result("S2", :failed))
+  expect yard.describe("before") == "product T1@4=100"
+  expect yard.describe("after") == "failed T1@4=500"
+}
+
+test "a result doesn't apply to a new pile in the same place" {
+  var yard = yard_with_product()
+  yard.record(january(8), :sample("S2", "type1"))
+  yard.record(january(8), :sell("type1", 600))
+  yard.record(january(8), :crush("intake", "type1", 400))
+  yard.record(january(9), :lab_result("S2", each(Verdict.all)))
+  expect yard.describe("type1") == "untested T2@5=400"
+}
+
+test "a sample is taken once, of crushed material, and has one result" {
+  var yard = yard_with_product()
+  expect yard.record(january(8), :sample("S2", "intake")) fails :not_crushed("intake")
+  expect yard.record(january(8), :sample("S2", "bay")) fails :no_such_pile("bay")
+  expect yard.record(january(8), :sample("S1", "type1")) fails :sample_reused("S1")
+  expect yard.record(january(8), :lab_result("S2", :passed)) fails :no_such_sample("S2")
+  expect yard.record(january(8), :lab_result("S1", :failed)) fails :result_repeated("S1")
+}
