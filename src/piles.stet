@@ -19,6 +19,18 @@ pub fn Piles.kg_in(self, name: Str) -> Int { @by_name.get(name)?.stock.kg else 0
 
 pub fn Piles.is_product(self, name: Str) -> Bool { @by_name.get(name)?.quality.status == :product }
 
+pub fn Piles.waste_kg(self) -> Int {
+  claim result == @by_name.values()
+    .sum(pile => if pile.quality.status == :product { 0 } else { pile.stock.kg })
+
+  var total = 0
+  for _, pile in @by_name {
+    if pile.quality.status != :product { total += pile.stock.kg }
+  }
+
+  total
+}
+
 // Whether everything in the pile was there to be sampled.
 pub spec fn Piles.is_covered(self, name: Str, sample: Str) -> Bool {
   @by_name.get(name) is some(pile) and pile.quality.covered_by.has(sample)

@@ -4,6 +4,11 @@ import ./piles { Pile, Piles }
 import ./quality { Quality, Verdict }
 import ./stock { Batch, Kg, Stock, Weight }
 
+pub type Days = Int where it >= 0
+
+// How much waste the yard may hold at once, and for how long after it arrived.
+pub data Permit { max_waste_kg: Kg, max_days: Days }
+
 pub type Event =
   | load(ticket: Text, pile: Text, kg: Weight)
   | crush(source: Text, target: Text, kg: Weight)
@@ -45,6 +50,7 @@ Refusal is Shown {
 type SampleState = at_lab | reported
 
 pub type Yard {
+  pub readonly permit: Permit,
   pub readonly today: Date = Date { year: 0, month: 1, day: 1 },
   pub readonly piles: Piles,
   pub readonly delivered_kg: Kg = 0,
@@ -56,9 +62,10 @@ pub type Yard {
   // No kilogram appears or vanishes.
   claim @delivered_kg == @piles.total_kg() + @sold_kg + @disposed_kg
 
-pub fn Yard.new() -> Yard { Yard { piles: Piles.empty() } }
+pub fn Yard.new(permit: Permit) -> Yard { Yard { permit, piles: Piles.empty() } }
 
-// Records one event, or fails with the reason why it can't have happened.
+// Records one event, or fails with the reason why it can't be taken. A load that broke the permit
+// is recorded like any other, since the books have to show what's on the ground.
 pub fn Yard.record(edit self, date: Date, event: Event) fails Refusal {
   claim if fails { identical(self, old self) }
 
@@ -96,6 +103,11 @@ pub fn Yard.record(edit self, date: Date, event: Event) fails Refusal {
   claim if succeeds { cover_is_complete(old @piles, event, @piles) }
   claim if succeeds { samples_follow_material(old @piles, event, @piles) }
 
+  // The gate allows just those loads that leave the yard within its limit.
+  claim if succeeds and event is :load(_, pile, kg) {
+    (old self).may_accept(kg, pile) == (@piles.waste_kg() <= @permit.max_waste_kg)
+  }
+
   if date < @today { fail :out_of_order(@today) }
 
   match event {
@@ -128,6 +140,15 @@ pub fn Yard.record(edit self, date: Date, event: Event) fails Refusal {
 
   @today = date
 }
+
+// Returns the heaviest load that may come in. Name the pile that it will be tipped on, since a load
+// turns a pile of product back into waste. With none, it goes on waste or on bare ground.
+pub fn Yard.gate_room(self, pile: Str? = none) -> Int {
+  spoiled_kg = if pile is some(name) and @piles.is_product(name) { @piles.kg_in(name) } else { 0 }
+  max(@permit.max_waste_kg - @piles.waste_kg() - spoiled_kg, 0)
+}
+
+pub fn Yard.may_accept(self, kg: Weight, pile: Str? = none) -> Bool { kg <= @gate_room(pile) }
 
 spec fn kg_tipped(event: Event, name: Text) -> Int {
   match event {

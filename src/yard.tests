@@ -8,7 +8,7 @@ fn Yard.describe(self, name: Str) -> Text {
 }
 
 fn yard_with_rubble() -> Yard {
-  var yard = Yard.new()
+  var yard = Yard.new(Permit { max_waste_kg: 1500, max_days: 10 })
   yard.record(january(4), :load("T1", "intake", 600))
   yard.record(january(5), :load("T2", "intake", 400))
   yard
@@ -110,4 +110,33 @@ test "a sample is taken once, of crushed material, and has one result" {
   expect yard.record(january(8), :sample("S1", "type1")) fails :sample_reused("S1")
   expect yard.record(january(8), :lab_result("S2", :passed)) fails :no_such_sample("S2")
   expect yard.record(january(8), :lab_result("S1", :failed)) fails :result_repeated("S1")
+}
+
+test "the gate takes loads up to the limit, to the kilogram" {
+  yard = yard_with_rubble()
+  expect yard.gate_room() == 500
+  expect yard.may_accept(500) and not yard.may_accept(501)
+}
+
+test "crushing makes no room at the gate, and passing does" {
+  var yard = yard_with_rubble()
+  yard.record(january(6), :crush("intake", "type1", 600))
+  yard.record(january(6), :sample("S1", "type1"))
+  expect yard.gate_room() == 500
+  yard.record(january(7), :lab_result("S1", :passed))
+  expect yard.gate_room() == 1100
+}
+
+test "a load that's tipped on product needs room for that product too" {
+  yard = yard_with_product()
+  expect yard.gate_room("intake") == 1100
+  expect yard.gate_room("bare ground") == 1100
+  expect yard.gate_room("type1") == 500
+}
+
+test "a load that broke the permit is still counted, and closes the gate" {
+  var yard = yard_with_rubble()
+  yard.record(january(6), :load("T3", "intake", 800))
+  expect yard.piles.waste_kg() == 1800
+  expect yard.gate_room() == 0
 }
