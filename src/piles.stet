@@ -1,8 +1,11 @@
 // The piles in a yard, by name. A pile exists for as long as there's something in it.
-import ./quality { Quality, Verdict }
+import ./quality { Quality, Status, Verdict }
 import ./stock { Batch, Stock, Weight }
 
 pub data Pile { stock: Stock, quality: Quality }
+
+// The part of a batch that lies in one pile, and its status there.
+pub data Holding { batch: Batch, pile: Text, status: Status, kg: Weight }
 
 pub type Piles { pub readonly by_name: Map<Text, Pile> }
   claim every _, pile in @by_name { pile.stock.kg > 0 }
@@ -11,6 +14,11 @@ pub spec fn Piles.total_kg(self) -> Int { @by_name.values().sum(pile => pile.sto
 
 pub spec fn Piles.kg_of(self, batch: Batch) -> Int {
   @by_name.values().sum(pile => pile.stock.kg_of(batch))
+}
+
+pub spec fn Piles.waste_kg_of(self, batch: Batch) -> Int {
+  @by_name.values()
+    .sum(pile => if pile.quality.status == :product { 0 } else { pile.stock.kg_of(batch) })
 }
 
 pub fn Piles.empty() -> Piles { Piles { by_name: Map() } }
@@ -29,6 +37,29 @@ pub fn Piles.waste_kg(self) -> Int {
   }
 
   total
+}
+
+// Lists where every batch is, oldest first and then by pile.
+pub fn Piles.holdings(self) -> List<Holding> {
+  claim every batch: Batch { waste_listed(result, batch) == @waste_kg_of(batch) }
+
+  var holdings = List<Holding>()
+  for name, pile in @by_name { holdings.append(pile.holdings(name)) }
+  holdings.sort_by(held => (held.batch.number, held.pile[..]))
+  holdings
+}
+
+fn Pile.holdings(self, name: Str) -> List<Holding> {
+  claim every batch: Batch {
+    waste_listed(result, batch) == if @quality.status == :product { 0 } else { @stock.kg_of(batch) }
+  }
+
+  @stock.lots()
+    .map(lot => Holding { batch: lot.batch, pile: name, status: @quality.status, kg: lot.kg })
+}
+
+pub spec fn waste_listed(holdings: [Holding], batch: Batch) -> Int {
+  holdings.sum(held => if held.batch == batch and held.status != :product { held.kg } else { 0 })
 }
 
 // Whether everything in the pile was there to be sampled.

@@ -86,4 +86,12 @@ fn Stock.pop_oldest(edit self) -> Lot {
 }
 
 // Lists the batches, oldest first.
-pub fn Stock.lots(self) -> List<Lot> { @weights.iter().map((batch, kg) => Lot { batch, kg }) }
+pub fn Stock.lots(self) -> List<Lot> {
+  claim every batch: Batch {
+    result.sum(lot => if lot.batch == batch { lot.kg } else { 0 }) == @kg_of(batch)
+  }
+
+  var lots = List<Lot>()
+  for entry in @weights.iter() { lots.push(Lot { batch: entry.key, kg: entry.value }) }
+  lots
+}

@@ -1,6 +1,6 @@
 // A yard's books. Record what happened, in order, and then ask about the result.
 import time { Date }
-import ./piles { Pile, Piles }
+import ./piles { Holding, Pile, Piles }
 import ./quality { Quality, Verdict }
 import ./stock { Batch, Kg, Stock, Weight }
 
@@ -139,6 +139,28 @@ pub fn Yard.record(edit self, date: Date, event: Event) fails Refusal {
   }
 
   @today = date
+}
+
+// Lets time pass, so that ages are worked out for that day.
+pub fn Yard.advance_to(edit self, date: Date) fails Refusal {
+  claim identical(self, if succeeds { Yard { ..old self, today: date } } else { old self })
+
+  if date < @today { fail :out_of_order(@today) }
+  @today = date
+}
+
+pub fn Yard.days_held(self, batch: Batch) -> Int { time.days_between(batch.arrived, @today) }
+
+// Lists the waste that has been held for longer than the permit allows, oldest first.
+pub fn Yard.overdue(self) -> List<Holding> {
+  claim every batch: Batch {
+    spec last_day = batch.arrived.day_number() + @permit.max_days
+    result.sum(held => if held.batch == batch { held.kg } else { 0 })
+      == if @today.day_number() > last_day { @piles.waste_kg_of(batch) } else { 0 }
+  }
+
+  @piles.holdings()
+    .filter(held => held.status != :product and @days_held(held.batch) > @permit.max_days)
 }
 
 // Returns the heaviest load that may come in. Name the pile that it will be tipped on, since a load

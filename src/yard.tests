@@ -140,3 +140,25 @@ test "a load that broke the permit is still counted, and closes the gate" {
   expect yard.piles.waste_kg() == 1800
   expect yard.gate_room() == 0
 }
+
+fn Yard.overdue_summary(self) -> List<Text> {
+  @overdue().map(held => "{held.batch.ticket} {held.pile} {held.kg}")
+}
+
+test "waste is overdue the day after its limit, however recently it was crushed or moved" {
+  var yard = yard_with_rubble()
+  yard.record(january(14), :crush("intake", "fines", 700))
+  yard.record(january(14), :move("fines", "bay", 100))
+  expect yard.overdue() == []
+  yard.advance_to(january(15))
+  expect yard.overdue_summary() == ["T1 bay 100", "T1 fines 500"]
+  expect yard.advance_to(january(14)) fails :out_of_order(_)
+}
+
+test "product is never overdue, but is timed from its delivery if it becomes waste again" {
+  var yard = yard_with_product()
+  yard.advance_to(Date { year: 9999, month: 12, day: 31 })
+  expect yard.overdue_summary() == ["T2 intake 400"]
+  yard.record(yard.today, :load("T3", "type1", 1))
+  expect yard.overdue_summary() == ["T1 type1 600", "T2 intake 400"]
+}
