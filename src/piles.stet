@@ -23,6 +23,8 @@ pub spec fn Piles.waste_kg_of(self, batch: Batch) -> Int {
 
 pub fn Piles.empty() -> Piles { Piles { by_name: Map() } }
 
+pub fn Piles.names(self) -> List<Text> { @by_name.keys().sorted() }
+
 pub fn Piles.kg_in(self, name: Str) -> Int { @by_name.get(name)?.stock.kg else 0 }
 
 pub fn Piles.is_product(self, name: Str) -> Bool { @by_name.get(name)?.quality.status == :product }

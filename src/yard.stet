@@ -163,6 +163,14 @@ pub fn Yard.overdue(self) -> List<Holding> {
     .filter(held => held.status != :product and @days_held(held.batch) > @permit.max_days)
 }
 
+// Names the piles that may be sold from, in order.
+pub fn Yard.for_sale(self) -> List<Text> { @piles.names().filter(name => @piles.is_product(name)) }
+
+// Names the piles that are ready for a sample and have none at the lab that could pass them.
+pub fn Yard.needs_sampling(self) -> List<Text> {
+  @piles.names().filter(name => @piles.by_name[name].quality.needs_sampling())
+}
+
 // Returns the heaviest load that may come in. Name the pile that it will be tipped on, since a load
 // turns a pile of product back into waste. With none, it goes on waste or on bare ground.
 pub fn Yard.gate_room(self, pile: Str? = none) -> Int {
