@@ -1,0 +1,114 @@
+// Reads a yard's log, which has one event on each line, and replays it.
+import time { Date }
+import ./quality { Verdict }
+import ./stock { Weight }
+import ./yard { Event, Permit, Refusal, Yard }
+
+pub data Entry { date: Date, event: Event }
+
+pub type Problem =
+  | control_character
+  | bad_date(Text)
+  | bad_weight(Text)
+  | bad_form(Keyword)
+  | unknown_event
+  | refused(Refusal)
+
+pub table Keyword | operands: Str {
+  load            | "TICKET PILE KG"
+  crush           | "FROM TO KG"
+  move            | "FROM TO KG"
+  sample          | "SAMPLE PILE"
+  result          | "SAMPLE pass|fail"
+  sell            | "PILE KG"
+  dispose         | "PILE KG"
+}
+
+pub data BadLine { number: Int, problem: Problem }
+
+BadLine is Shown {
+  fn text(self) -> Text {
+    reason = match @problem {
+      :control_character => "there's a control character in it"
+      :bad_date(word) => "{word} isn't a date such as 2027-01-31"
+      :bad_weight(word) => "{word} isn't a weight in whole kilograms, such as 18400"
+      :bad_form(keyword) => "expected DATE {keyword.name} {keyword.operands}"
+      :unknown_event =>
+        "after the date, expected one of: {Keyword.all.map(keyword => keyword.name).join(", ")}"
+      :refused(refusal) => "{refusal}"
+    }
+
+    "line {@number}: {reason}"
+  }
+}
+
+// Returns the yard as it stood after the log's last entry.
+pub fn replay(log: Str, permit: Permit) -> Yard fails BadLine {
+  replay_watching(log, permit, (_, _) => {})
+}
+
+// Returns the yard as it stood at the end of `day`. Later entries are checked too, or one mistyped
+// year would silently hide the rest of the log.
+pub fn replay_until(log: Str, permit: Permit, day: Date) -> Yard fails BadLine {
+  var snapshot: Yard? = none
+  latest = replay_watching(log, permit, (books, next) => {
+    if next.date > day and snapshot is none { snapshot = books }
+  })
+
+  var books = snapshot else latest
+  books.advance_to(day) catch _ { panic("these books have no entry after the day") }
+  books
+}
+
+fn replay_watching(log: Str, permit: Permit, before_entry: fn(Yard, Entry)) -> Yard fails BadLine {
+  var books = Yard.new(permit)
+  for index, line in log.trim_prefix("\u{feff}").lines() {
+    number = index + 1
+    parsed = parse_line(line) catch problem { fail BadLine { number, problem } }
+    entry = parsed else continue
+    before_entry(books, entry)
+    books.record(entry.date, entry.event) catch refusal {
+      fail BadLine { number, problem: :refused(refusal) }
+    }
+  }
+
+  books
+}
+
+// Returns none for a line that's blank or only a comment.
+pub fn parse_line(line: Str) -> Entry? fails Problem {
+  var words = List<Str>()
+  for word in line.words() {
+    if word.starts_with("#") { break }
+
+    // Names are printed, and these could hide or rewrite a part of the report.
+    if word.chars.any(char => char.is_unsafe_to_print()) { fail :control_character }
+    words.push(word)
+  }
+
+  first = try words.first()
+  date = Date.parse(first) else fail :bad_date(first)
+  name = words.get(1) else fail :unknown_event
+  keyword = Keyword.from_name(name) else fail :unknown_event
+  Entry { date, event: parse_event(keyword, words[2..]) }
+}
+
+fn parse_event(keyword: Keyword, operands: [Str]) -> Event fails Problem {
+  match (keyword, operands) {
+    (:load, [ticket, pile, kg]) => :load(ticket, pile, parse_weight(kg))
+    (:crush, [source, target, kg]) => :crush(source, target, parse_weight(kg))
+    (:move, [source, target, kg]) => :move(source, target, parse_weight(kg))
+    (:sample, [sample, pile]) => :sample(sample, pile)
+    (:result, [sample, "pass"]) => :lab_result(sample, Verdict.passed)
+    (:result, [sample, "fail"]) => :lab_result(sample, Verdict.failed)
+    (:sell, [pile, kg]) => :sell(pile, parse_weight(kg))
+    (:dispose, [pile, kg]) => :dispose(pile, parse_weight(kg))
+    else => fail :bad_form(keyword)
+  }
+}
+
+// 18.400 and 18,400 are refused, since either could mean tonnes or kilograms.
+fn parse_weight(word: Str) -> Weight fails Problem {
+  number = word.to_int() else fail :bad_weight(word)
+  Weight.of(number) else fail :bad_weight(word)
+}

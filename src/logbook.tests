@@ -1,0 +1,76 @@
+const permit = Permit { max_waste_kg: 1000, max_days: 10 }
+
+fn january(day: time.Day) -> Date { Date { year: 2027, month: 1, day } }
+
+fn complaint(log: Str) -> Text {
+  _ = replay(log, permit) catch e { return "{e}" }
+  "accepted"
+}
+
+test "each kind of line is read" {
+  (words, event) = each(
+    ("load T1 intake 600", Event.load("T1", "intake", 600)),
+    ("crush intake fines 500", Event.crush("intake", "fines", 500)),
+    ("move fines bay#2 400", Event.move("fines", "bay#2", 400)),
+    ("sample S1 Süd", Event.sample("S1", "Süd")),
+    ("result S1 pass", Event.lab_result("S1", :passed)),
+    ("result S1 fail", Event.lab_result("S1", :failed)),
+    ("sell  bay\t300  # to Ann", Event.sell("bay", 300)),
+    ("dispose bay 1", Event.dispose("bay", 1)),
+  )
+
+  expect parse_line("2027-01-04 {words}") == Entry { date: january(4), event }
+}
+
+test "blank lines, comments, CR LF and a byte-order mark are skipped" {
+  books = replay("\u{feff}# January\r\n \r\n2027-01-04 load T1 intake 600\r\n", permit)
+  expect books.delivered_kg == 600
+}
+
+test "a bad line is named, with its reason" {
+  expect complaint("\n2027-02-29 sell a 1") == "line 2: 2027-02-29 isn't a date such as 2027-01-31"
+  expect complaint("2027-01-04 sell a") == "line 1: expected DATE sell PILE KG"
+  expect complaint("2027-01-04 sell a 18 400") == "line 1: expected DATE sell PILE KG"
+  expect complaint("2027-01-04 result S1 ok") == "line 1: expected DATE result SAMPLE pass|fail"
+  expect complaint("2027-01-04 sell a\u{1b}[2J 1") == "line 1: there's a control character in it"
+  expect complaint("2027-01-04 sell a 1") == "line 1: there's nothing in pile a"
+  expect complaint(each("2027-01-04", "2027-01-04 burn a 1"))
+    == "line 1: after the date, expected one of: load, crush, move, sample, result, sell, dispose"
+}
+
+test "a weight is a whole number of kilograms above zero" {
+  word = each("0", "-5", "18.400", "18,400", "18t", "9223372036854775808")
+  expect parse_line("2027-01-04 load T1 a {word}") fails :bad_weight(_)
+}
+
+const two_loads = "2027-01-04 load T1 a 600\n2027-01-06 load T2 a 300\n"
+
+test "a replay can end before, within or after the log" {
+  (day, kg) = each(
+    (january(3), 0),
+    (january(4), 600),
+    (january(5), 600),
+    (january(6), 900),
+    (january(31), 900),
+  )
+  books = replay_until(two_loads, permit, day)
+  expect (books.today, books.delivered_kg) == (day, kg)
+}
+
+test "a mistyped year doesn't hide the entries after it" {
+  expect replay_until("2072-01-03 load T0 a 1\n{two_loads}", permit, january(31)) fails BadLine {
+    number: 2,
+    problem: :refused(:out_of_order(_)),
+  }
+}
+
+test "a damaged log is replayed or refused, and never panics" (position: u16, new_byte: u8?) {
+  var log = concat([
+    two_loads,
+    "2027-01-06 crush a b 700\n2027-01-06 move b c 50\n",
+    "2027-01-06 sample S b\n2027-01-07 result S pass\n2027-01-07 sell b 9 # x\n",
+  ])
+  index = Int(position) % log.size
+  if new_byte is some(byte) { log[index] = byte } else { log.truncate(index) }
+  _ = complaint(log.utf8_lossy())
+}
