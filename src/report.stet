@@ -1,0 +1,86 @@
+// Puts the yard's answers into words.
+import unicode
+import ./piles { Holding }
+import ./quality { Quality }
+import ./yard { Yard }
+
+pub fn summary(books: Yard) -> Text {
+  var sections: List<Text> = [headlines(books)]
+  if not books.piles.by_name.is_empty() { sections.push(pile_table(books)) }
+
+  overdue = books.overdue()
+  if not overdue.is_empty() {
+    sections.push("{overdue_warning(books, overdue)}\n{batch_table(books, overdue)}")
+  }
+
+  sections.push(balance(books))
+  sections.join("\n")
+}
+
+fn headlines(books: Yard) -> Text {
+  waste_kg = books.piles.waste_kg()
+  limit = books.permit.max_waste_kg
+  excess = if waste_kg > limit { ", OVER THE LIMIT by {kg(waste_kg - limit)}" } else { "" }
+  sellable = books.for_sale().map(name => "{name} ({kg(books.piles.kg_in(name))})")
+
+  """
+    Yard on {books.today}
+    Waste held:      {kg(waste_kg)} of {kg(limit)}{excess}
+    Gate can accept: {kg(books.gate_room())}
+    May be sold:     {list_or_nothing(sellable)}
+    Needs sampling:  {list_or_nothing(books.needs_sampling())}
+
+    """
+}
+
+fn pile_table(books: Yard) -> Text {
+  var rows: List<List<Text>> = [["Pile", "Weight", "Oldest", "Status"]]
+  for name in books.piles.names() {
+    pile = books.piles.by_name[name]
+    oldest = pile.stock.lots()[0].batch
+    rows.push([name, kg(pile.stock.kg), days(books.days_held(oldest)), describe(pile.quality)])
+  }
+
+  unicode.format_table(rows, [:left, :right, :right])
+}
+
+fn batch_table(books: Yard, holdings: [Holding]) -> Text {
+  var rows: List<List<Text>> = [["Batch", "Arrived", "Age", "Weight", "Pile", "Status"]]
+  for held in holdings {
+    age = days(books.days_held(held.batch))
+    status = describe(books.piles.by_name[held.pile].quality)
+    rows.push([held.batch.ticket, "{held.batch.arrived}", age, kg(held.kg), held.pile, status])
+  }
+
+  unicode.format_table(rows, [:left, :left, :right, :right])
+}
+
+fn overdue_warning(books: Yard, overdue: [Holding]) -> Text {
+  weight = kg(overdue.sum(held => held.kg))
+  "OVERDUE: {weight} of waste has been held for more than {days(books.permit.max_days)}"
+}
+
+fn balance(books: Yard) -> Text {
+  on_site = books.piles.by_name.values().sum(pile => pile.stock.kg)
+  "Delivered {kg(books.delivered_kg)} = on site {kg(on_site)} + sold {kg(books.sold_kg)}"
+    + " + disposed of {kg(books.disposed_kg)}\n"
+}
+
+fn describe(known: Quality) -> Text {
+  status = match known.status {
+    :rubble => "waste, not crushed"
+    :untested => "waste, untested"
+    :failed => "waste, failed"
+    :product => "product"
+  }
+
+  if known.is_awaiting_result() { "{status}, sample at the lab" } else { status }
+}
+
+fn list_or_nothing(items: [Text]) -> Text {
+  if items.is_empty() { "nothing" } else { items.join(", ") }
+}
+
+fn kg(weight: Int) -> Text { "{weight.with_commas()} kg" }
+
+fn days(count: Int) -> Text { count.with_noun("day", "days") }
