@@ -6,7 +6,7 @@ import time { Date }
 import zone
 import ./logbook
 import ./report
-import ./stock { Kg }
+import ./stock { Kg, Weight }
 import ./yard { Days, Permit, Yard }
 
 // Replays a recycling yard's log, to say what counts as waste and whether a load may come in.
@@ -18,7 +18,10 @@ data Options {
 }
 
 type Command =
-  | report(log: cli.FileOrDash)  // say what may be sold, what needs sampling and what's overdue
+  | report(log: cli.FileOrDash)   // say what may be sold, what needs sampling and what's overdue
+  | batches(log: cli.FileOrDash)  // list each batch's age, pile and status
+  // say whether a load may come in, and exit with 1 if not
+  | gate(log: cli.FileOrDash, kg: Weight, pile: Text?)
 
 Options is cli.Cli {
   max_kg as "--max-kg KG", max_days as "--max-days DAYS", on as "--on DATE", command as "COMMAND"
@@ -57,6 +60,12 @@ fn print(text: Str) {
 fn run(options: Options) -> u8 {
   match options.command {
     :report(log) => print(report.summary(read_books(options, log)))
+    :batches(log) => print(report.batches(read_books(options, log)))
+    :gate(log, kg, pile) => {
+      books = read_books(options, log)
+      print(report.gate(books, kg, pile))
+      if not books.may_accept(kg, pile) { return 1 }
+    }
   }
 
   0

@@ -80,6 +80,42 @@ test "a fail that puts the yard over its limit is reported" with scenarios {
   })
 }
 
+test "the example's batches, on an earlier day" with scenarios {
+  expected = """
+    Batch  Arrived         Age     Weight  Pile    Status
+    T101   2026-10-01  61 days   6,400 kg  bay2    product
+    T102   2026-10-02  60 days   1,600 kg  bay2    product
+    T102   2026-10-02  60 days   9,650 kg  intake  waste, not crushed
+    T102   2026-10-02  60 days  10,000 kg  type1   product
+    T103   2026-11-16  15 days  19,900 kg  intake  waste, not crushed
+
+    """
+
+  with_tool(() => {
+    expect run_command("batches yard.log {limits} --on 2026-12-01")
+      == CommandResult { stdout: expected }
+  })
+}
+
+test "the gate says yes or no, and warns of overdue waste" with scenarios {
+  (load, exit_code, answer) = each(
+    ("950", u8(0), "Yes: there's room for 950 kg on a pile of waste or on bare ground"),
+    ("951", u8(1), "No: there's room for 950 kg on a pile of waste or on bare ground"),
+    ("950 intake", u8(0), "Yes: there's room for 950 kg on intake"),
+    ("950 Bay2", u8(0), "Yes: there's room for 950 kg on a new pile called Bay2"),
+    (
+      "1 bay2",
+      u8(1),
+      "No: there's room for 0 kg on bay2, where a load would turn 8,000 kg of product back into waste",
+    ),
+  )
+
+  stdout = "{answer}\nOVERDUE: 19,000 kg of waste has been held for more than 90 days\n"
+  with_tool(() => {
+    expect run_command("gate yard.log {load} {limits}") == CommandResult { exit_code, stdout }
+  })
+}
+
 test "input that can't be used gets a reason and no answer" with scenarios {
   with_tool(() => {
     expect run_command("report x {limits}") == refusal("\"x\": no such file or folder")

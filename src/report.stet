@@ -2,6 +2,7 @@
 import unicode
 import ./piles { Holding }
 import ./quality { Quality }
+import ./stock { Weight }
 import ./yard { Yard }
 
 pub fn summary(books: Yard) -> Text {
@@ -15,6 +16,25 @@ pub fn summary(books: Yard) -> Text {
 
   sections.push(balance(books))
   sections.join("\n")
+}
+
+pub fn batches(books: Yard) -> Text { batch_table(books, books.piles.holdings()) }
+
+pub fn gate(books: Yard, load: Weight, pile: Str?) -> Text {
+  verdict = if books.may_accept(load, pile) { "Yes" } else { "No" }
+  var answer = "{verdict}: there's room for {kg(books.gate_room(pile))} {place(books, pile)}\n"
+  overdue = books.overdue()
+  if not overdue.is_empty() { answer.add("{overdue_warning(books, overdue)}\n") }
+  answer
+}
+
+// Says when a pile is new, so that a misspelled pile of product gets noticed.
+fn place(books: Yard, pile: Str?) -> Text {
+  name = pile else return "on a pile of waste or on bare ground"
+  held = books.piles.kg_in(name)
+  if held == 0 { return "on a new pile called {name}" }
+  if not books.piles.is_product(name) { return "on {name}" }
+  "on {name}, where a load would turn {kg(held)} of product back into waste"
 }
 
 fn headlines(books: Yard) -> Text {

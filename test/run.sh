@@ -23,6 +23,9 @@ expect_exit 0 "$PROGRAM" report log --max-kg 1000 --max-days 10
 expect_text out 'Gate can accept: 400 kg'
 expect_text out 'OVERDUE: 600 kg'
 
+expect_exit 0 "$PROGRAM" gate log 400 --max-kg 1000 --max-days 10
+expect_exit 1 "$PROGRAM" gate log 401 --max-kg 1000 --max-days 10
+
 expect_exit 2 "$PROGRAM" report missing --max-kg 1000 --max-days 10
 expect_text err 'no such file or folder'
 
