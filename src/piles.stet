@@ -7,6 +7,10 @@ pub data Pile { stock: Stock, quality: Quality }
 // The part of a batch that lies in one pile, and its status there.
 pub data Holding { batch: Batch, pile: Text, status: Status, kg: Weight }
 
+pub spec fn Pile.waste_kg_of(self, batch: Batch) -> Int {
+  if @quality.status == :product { 0 } else { @stock.kg_of(batch) }
+}
+
 pub type Piles { pub readonly by_name: Map<Text, Pile> }
   claim every _, pile in @by_name { pile.stock.kg > 0 }
 
@@ -17,8 +21,7 @@ pub spec fn Piles.kg_of(self, batch: Batch) -> Int {
 }
 
 pub spec fn Piles.waste_kg_of(self, batch: Batch) -> Int {
-  @by_name.values()
-    .sum(pile => if pile.quality.status == :product { 0 } else { pile.stock.kg_of(batch) })
+  @by_name.values().sum(pile => pile.waste_kg_of(batch))
 }
 
 pub fn Piles.empty() -> Piles { Piles { by_name: Map() } }
@@ -52,9 +55,7 @@ pub fn Piles.holdings(self) -> List<Holding> {
 }
 
 fn Pile.holdings(self, name: Str) -> List<Holding> {
-  claim every batch: Batch {
-    waste_listed(result, batch) == if @quality.status == :product { 0 } else { @stock.kg_of(batch) }
-  }
+  claim every batch: Batch { waste_listed(result, batch) == @waste_kg_of(batch) }
 
   @stock.lots()
     .map(lot => Holding { batch: lot.batch, pile: name, status: @quality.status, kg: lot.kg })
@@ -88,6 +89,10 @@ pub fn Piles.draw(edit self, name: Str, kg: Weight) -> Pile {
     other == name or identical(@by_name.get(other), (old @by_name).get(other))
   }
 
+  claim every batch: Batch {
+    @waste_kg_of(batch) + result.waste_kg_of(batch) == (old self).waste_kg_of(batch)
+  }
+
   var pile = @by_name.swap_remove(name) else panic("a pile that has weight exists")
   if kg == pile.stock.kg { return pile }
 
@@ -107,6 +112,10 @@ pub fn Piles.tip(edit self, name: Str, take added: Pile) {
 
   claim every other: Text {
     other == name or identical(@by_name.get(other), (old @by_name).get(other))
+  }
+
+  claim every batch: Batch {
+    @waste_kg_of(batch) >= (old self).waste_kg_of(batch) + (old added).waste_kg_of(batch)
   }
 
   if edit @by_name.get(name) is some(pile) {
@@ -131,6 +140,10 @@ pub fn Piles.apply_result(edit self, sample: Str, verdict: Verdict) {
     every other: Text {
       @is_touched(name, other) == (other != sample and (old self).is_touched(name, other))
     }
+  }
+
+  claim if verdict == :failed {
+    every batch: Batch { @waste_kg_of(batch) >= (old self).waste_kg_of(batch) }
   }
 
   for _, edit pile in @by_name { pile.quality.apply_result(sample, verdict) }

@@ -21,6 +21,8 @@ pub type Stock { weights: SortedMap<Batch, Weight>, pub readonly kg: Kg }
   claim @kg == @weights.entries().sum(entry => entry.value)
 
 pub spec fn Stock.kg_of(self, batch: Batch) -> Int {
+  claim result >= 0
+
   @weights.entries().sum(entry => if entry.key == batch { entry.value } else { 0 })
 }
 

@@ -69,6 +69,18 @@ pub fn Yard.new(permit: Permit) -> Yard { Yard { permit, piles: Piles.empty() } 
 pub fn Yard.record(edit self, date: Date, event: Event) fails Refusal {
   claim if fails { identical(self, old self) }
 
+  claim if succeeds { @today == date and @permit == old @permit }
+
+  // What's in a pile can always be crushed, moved or sent away.
+  claim if event is :crush(source, _, kg) | :move(source, _, kg) | :dispose(source, kg) {
+    succeeds == (date >= old @today and kg <= (old @piles).kg_in(source))
+  }
+
+  claim @delivered_kg
+    == old @delivered_kg + if succeeds and event is :load(_, _, kg) { kg } else { 0 }
+  claim @disposed_kg
+    == old @disposed_kg + if succeeds and event is :dispose(_, kg) { kg } else { 0 }
+
   // Each pile gains or loses just what the event says.
   claim if succeeds {
     every name: Text {
@@ -102,6 +114,11 @@ pub fn Yard.record(edit self, date: Date, event: Event) fails Refusal {
   claim if succeeds { product_has_passed(old @piles, event, @piles) }
   claim if succeeds { cover_is_complete(old @piles, event, @piles) }
   claim if succeeds { samples_follow_material(old @piles, event, @piles) }
+
+  // No shuffling can hide waste from the permit. It has to pass a test or be sent away.
+  claim if succeeds and event is not :lab_result(_, :passed) | :dispose(_, _) {
+    every batch: Batch { @piles.waste_kg_of(batch) >= (old @piles).waste_kg_of(batch) }
+  }
 
   // The gate allows just those loads that leave the yard within its limit.
   claim if succeeds and event is :load(_, pile, kg) {
@@ -164,7 +181,11 @@ pub fn Yard.overdue(self) -> List<Holding> {
 }
 
 // Names the piles that may be sold from, in order.
-pub fn Yard.for_sale(self) -> List<Text> { @piles.names().filter(name => @piles.is_product(name)) }
+pub fn Yard.for_sale(self) -> List<Text> {
+  claim every name: Text { result.has(name) == @piles.is_product(name) }
+
+  @piles.names().filter(name => @piles.is_product(name))
+}
 
 // Names the piles that are ready for a sample and have none at the lab that could pass them.
 pub fn Yard.needs_sampling(self) -> List<Text> {
@@ -178,7 +199,11 @@ pub fn Yard.gate_room(self, pile: Str? = none) -> Int {
   max(@permit.max_waste_kg - @piles.waste_kg() - spoiled_kg, 0)
 }
 
-pub fn Yard.may_accept(self, kg: Weight, pile: Str? = none) -> Bool { kg <= @gate_room(pile) }
+pub fn Yard.may_accept(self, kg: Weight, pile: Str? = none) -> Bool {
+  claim if pile is none { result == (@piles.waste_kg() + kg <= @permit.max_waste_kg) }
+
+  kg <= @gate_room(pile)
+}
 
 spec fn kg_tipped(event: Event, name: Text) -> Int {
   match event {
