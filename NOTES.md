@@ -27,3 +27,21 @@ The spec is a short brief. Where it's silent, the program takes the reading give
 7. A log entry that's refused changes nothing.
 
 ## Other rules
+- A load that broke the permit is still recorded, and the report shows how far over the yard is on
+  the day that's asked about. A sale of waste is refused, so if one really happened, log it as
+  `dispose`.
+- The first bad line stops the replay with no answer, even if it's after the `--on` day. Without
+  `--on`, so does an entry that's dated after today.
+- Both limits are inclusive. With 90 days, waste is overdue on the 91st day after it arrived.
+- A pile has one status, which is that of its worst part: not crushed, failed, untested, product.
+- Whatever comes out of the crusher is untested, even if it was product. To crush a pile where it
+  lies, crush all of it onto itself in one line.
+- Material that's moved takes its pile's status and its outstanding samples with it.
+- Adding anything that a sample didn't cover, even product, stops that sample from passing the pile.
+  It can still fail it, even after crushing.
+- A fail cancels the pile's other samples at the lab, so only a later sample can pass it.
+- Product stays on sale while a further sample is at the lab. A fail doesn't undo earlier sales.
+- A pile exists from when something is tipped on it until it's empty, and then its name starts
+  afresh. Names are compared exactly, so `Bay2` and `bay2` are two piles.
+- A ticket or a sample's name can be used only once, and a sample has one result.
+- A load is refused if the total ever delivered would pass 2^63 - 1 kg.
