@@ -11,6 +11,10 @@ pub spec fn Pile.waste_kg_of(self, batch: Batch) -> Int {
   if @quality.status == :product { 0 } else { @stock.kg_of(batch) }
 }
 
+pub spec fn Pile.waste_kg_before(self, day: Int) -> Int {
+  if @quality.status == :product { 0 } else { @stock.kg_before(day) }
+}
+
 pub type Piles { pub readonly by_name: Map<Text, Pile> }
   claim every _, pile in @by_name { pile.stock.kg > 0 }
 
@@ -22,6 +26,10 @@ pub spec fn Piles.kg_of(self, batch: Batch) -> Int {
 
 pub spec fn Piles.waste_kg_of(self, batch: Batch) -> Int {
   @by_name.values().sum(pile => pile.waste_kg_of(batch))
+}
+
+pub spec fn Piles.waste_kg_before(self, day: Int) -> Int {
+  @by_name.values().sum(pile => pile.waste_kg_before(day))
 }
 
 pub fn Piles.empty() -> Piles { Piles { by_name: Map() } }
@@ -47,6 +55,7 @@ pub fn Piles.waste_kg(self) -> Int {
 // Lists where every batch is, oldest first and then by pile.
 pub fn Piles.holdings(self) -> List<Holding> {
   claim every batch: Batch { waste_listed(result, batch) == @waste_kg_of(batch) }
+  claim every day: Int { waste_listed_before(result, day) == @waste_kg_before(day) }
 
   var holdings = List<Holding>()
   for name, pile in @by_name { holdings.append(pile.holdings(name)) }
@@ -56,6 +65,7 @@ pub fn Piles.holdings(self) -> List<Holding> {
 
 fn Pile.holdings(self, name: Str) -> List<Holding> {
   claim every batch: Batch { waste_listed(result, batch) == @waste_kg_of(batch) }
+  claim every day: Int { waste_listed_before(result, day) == @waste_kg_before(day) }
 
   @stock.lots()
     .map(lot => Holding { batch: lot.batch, pile: name, status: @quality.status, kg: lot.kg })
@@ -63,6 +73,14 @@ fn Pile.holdings(self, name: Str) -> List<Holding> {
 
 pub spec fn waste_listed(holdings: [Holding], batch: Batch) -> Int {
   holdings.sum(held => if held.batch == batch and held.status != :product { held.kg } else { 0 })
+}
+
+pub spec fn waste_listed_before(holdings: [Holding], day: Int) -> Int {
+  holdings.sum(held => if held.batch.arrived.day_number() < day and held.status != :product {
+    held.kg
+  } else {
+    0
+  })
 }
 
 // Whether everything in the pile was there to be sampled.

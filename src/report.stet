@@ -21,6 +21,9 @@ pub fn summary(books: Yard) -> Text {
 pub fn batches(books: Yard) -> Text { batch_table(books, books.piles.holdings()) }
 
 pub fn gate(books: Yard, load: Weight, pile: Str?) -> Text {
+  claim result
+    == gate_line(books, load, pile) + if books.overdue_kg() > 0 { warning_line(books) } else { "" }
+
   verdict = if books.may_accept(load, pile) { "Yes" } else { "No" }
   var answer = "{verdict}: there's room for {kg(books.gate_room(pile))} {place(books, pile)}\n"
   overdue = books.overdue()
@@ -104,3 +107,37 @@ fn list_or_nothing(items: [Text]) -> Text {
 fn kg(weight: Int) -> Text { "{weight.with_commas()} kg" }
 
 fn days(count: Int) -> Text { count.with_noun("day", "days") }
+
+// The claims above are in terms of these. They work each figure out from the piles and the permit,
+// and share none of the code that words it.
+
+spec fn gate_line(books: Yard, load: Int, pile: Str?) -> [u8] {
+  room = books.room_for(pile)
+  verdict = if load <= room { "Yes" } else { "No" }
+  verdict + ": there's room for " + in_kg(room) + " " + place_words(books, pile) + "\n"
+}
+
+spec fn place_words(books: Yard, pile: Str?) -> [u8] {
+  name = pile else return "on a pile of waste or on bare ground"
+  found = books.piles.by_name.get(name) else return "on a new pile called " + name
+  if found.quality.status != :product { return "on " + name }
+  "on "
+    + name
+    + ", where a load would turn "
+    + in_kg(found.stock.kg)
+    + " of product back into waste"
+}
+
+spec fn warning_line(books: Yard) -> [u8] {
+  "OVERDUE: "
+    + in_kg(books.overdue_kg())
+    + " of waste has been held for more than "
+    + in_days(books.permit.max_days)
+    + "\n"
+}
+
+spec fn in_kg(weight: Int) -> [u8] { decimal_with_commas(weight) + " kg" }
+
+spec fn in_days(count: Int) -> [u8] {
+  decimal_with_commas(count) + if count == 1 { " day" } else { " days" }
+}

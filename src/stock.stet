@@ -26,6 +26,12 @@ pub spec fn Stock.kg_of(self, batch: Batch) -> Int {
   @weights.entries().sum(entry => if entry.key == batch { entry.value } else { 0 })
 }
 
+// The weight that arrived before a day, which is given by its day number.
+pub spec fn Stock.kg_before(self, day: Int) -> Int {
+  @weights.entries()
+    .sum(entry => if entry.key.arrived.day_number() < day { entry.value } else { 0 })
+}
+
 pub fn Stock.empty() -> Stock {
   claim result.kg == 0
   claim every batch: Batch { result.kg_of(batch) == 0 }
@@ -91,6 +97,11 @@ fn Stock.pop_oldest(edit self) -> Lot {
 pub fn Stock.lots(self) -> List<Lot> {
   claim every batch: Batch {
     result.sum(lot => if lot.batch == batch { lot.kg } else { 0 }) == @kg_of(batch)
+  }
+
+  claim every day: Int {
+    result.sum(lot => if lot.batch.arrived.day_number() < day { lot.kg } else { 0 })
+      == @kg_before(day)
   }
 
   var lots = List<Lot>()

@@ -176,6 +176,9 @@ pub fn Yard.overdue(self) -> List<Holding> {
       == if @today.day_number() > last_day { @piles.waste_kg_of(batch) } else { 0 }
   }
 
+  claim result.sum(held => held.kg) == @overdue_kg()
+  claim result.is_empty() == (@overdue_kg() == 0)
+
   @piles.holdings()
     .filter(held => held.status != :product and @days_held(held.batch) > @permit.max_days)
 }
@@ -195,14 +198,34 @@ pub fn Yard.needs_sampling(self) -> List<Text> {
 // Returns the heaviest load that may come in. Name the pile that it will be tipped on, since a load
 // turns a pile of product back into waste. With none, it goes on waste or on bare ground.
 pub fn Yard.gate_room(self, pile: Str? = none) -> Int {
+  claim result == @room_for(pile)
+
   spoiled_kg = if pile is some(name) and @piles.is_product(name) { @piles.kg_in(name) } else { 0 }
   max(@permit.max_waste_kg - @piles.waste_kg() - spoiled_kg, 0)
 }
 
 pub fn Yard.may_accept(self, kg: Weight, pile: Str? = none) -> Bool {
+  claim result == (kg <= @room_for(pile))
   claim if pile is none { result == (@piles.waste_kg() + kg <= @permit.max_waste_kg) }
 
   kg <= @gate_room(pile)
+}
+
+// All the waste that arrived more than the permit's number of days ago.
+pub spec fn Yard.overdue_kg(self) -> Int {
+  @piles.waste_kg_before(@today.day_number() - @permit.max_days)
+}
+
+// What the permit leaves, once the waste and all of the pile that takes the load are counted.
+pub spec fn Yard.room_for(self, pile: Str?) -> Int {
+  counted_kg = @piles.by_name.entry_list()
+    .sum(entry => if entry.value.quality.status != :product or pile == entry.key {
+      entry.value.stock.kg
+    } else {
+      0
+    })
+
+  max(@permit.max_waste_kg - counted_kg, 0)
 }
 
 spec fn kg_tipped(event: Event, name: Text) -> Int {

@@ -1,0 +1,34 @@
+import time { Date }
+import ./logbook
+import ./stock { Kg }
+import ./yard { Permit }
+
+// Has 700 kg of waste, and 200 kg of product in type1. T1 is overdue from the 15th, and T2 from the
+// 17th.
+const log = """
+  2027-01-04 load T1 intake 600
+  2027-01-06 load T2 intake 300
+  2027-01-06 crush intake type1 200
+  2027-01-06 sample S1 type1
+  2027-01-07 result S1 pass
+  """
+
+fn yard_on(day: time.Day, max_waste_kg: Kg, later_entries: Str = "") -> Yard {
+  permit = Permit { max_waste_kg, max_days: 10 }
+  logbook.replay_until("{log}\n{later_entries}", permit, Date { year: 2027, month: 1, day })
+}
+
+test "the room on a pile of product leaves that product out, whether the answer is yes or no" {
+  (load, verdict) = each((1, "Yes"), (100, "Yes"), (101, "No"), (300, "No"))
+  expect gate(yard_on(14, 1000), load, "type1")
+    == "{verdict}: there's room for 100 kg on type1, where a load would turn 200 kg of product"
+      + " back into waste\n"
+}
+
+test "the gate warns of all the overdue waste, whatever its room and whichever pile is named" {
+  (day, overdue_kg) = each((15, 400), (16, 400), (17, 700))
+  books = yard_on(day, each(0, 699, 700, 701, 1000))
+  pile: Str? = each(none, "intake", "type1", "new")
+  expect gate(books, 1, pile).lines()[1..]
+    == ["OVERDUE: {overdue_kg} kg of waste has been held for more than 10 days"]
+}
