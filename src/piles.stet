@@ -34,7 +34,11 @@ pub spec fn Piles.waste_kg_before(self, day: Int) -> Int {
 
 pub fn Piles.empty() -> Piles { Piles { by_name: Map() } }
 
-pub fn Piles.names(self) -> List<Text> { @by_name.keys().sorted() }
+pub fn Piles.names(self) -> List<Text> {
+  claim is_permutation(result, @by_name.keys()) and result.is_sorted()
+
+  @by_name.keys().sorted()
+}
 
 pub fn Piles.kg_in(self, name: Str) -> Int { @by_name.get(name)?.stock.kg else 0 }
 
@@ -54,21 +58,51 @@ pub fn Piles.waste_kg(self) -> Int {
 
 // Lists where every batch is, oldest first and then by pile.
 pub fn Piles.holdings(self) -> List<Holding> {
+  claim every held in result { @by_name.get(held.pile)?.quality.status == held.status }
+  claim every name: Text {
+    every batch: Batch { kg_listed(result, name, batch) == @kg_at(name, batch) }
+  }
+
   claim every batch: Batch { waste_listed(result, batch) == @waste_kg_of(batch) }
   claim every day: Int { waste_listed_before(result, day) == @waste_kg_before(day) }
 
   var holdings = List<Holding>()
-  for name, pile in @by_name { holdings.append(pile.holdings(name)) }
+  for name, pile in @by_name {
+    invariant every other: Text {
+      every batch: Batch {
+        kg_listed(holdings, other, batch) == if _rest.has(other) { 0 } else { @kg_at(other, batch) }
+      }
+    }
+
+    holdings.append(pile.holdings(name))
+  }
+
   holdings.sort_by(held => (held.batch.number, held.pile[..]))
   holdings
 }
 
 fn Pile.holdings(self, name: Str) -> List<Holding> {
+  claim every held in result { held.pile == name and held.status == @quality.status }
+  claim every other: Text {
+    every batch: Batch {
+      kg_listed(result, other, batch) == if other == name { @stock.kg_of(batch) } else { 0 }
+    }
+  }
+
   claim every batch: Batch { waste_listed(result, batch) == @waste_kg_of(batch) }
   claim every day: Int { waste_listed_before(result, day) == @waste_kg_before(day) }
 
   @stock.lots()
     .map(lot => Holding { batch: lot.batch, pile: name, status: @quality.status, kg: lot.kg })
+}
+
+// How much of a batch lies in one pile.
+pub spec fn Piles.kg_at(self, name: Str, batch: Batch) -> Int {
+  if @by_name.get(name) is some(pile) { pile.stock.kg_of(batch) } else { 0 }
+}
+
+pub spec fn kg_listed(holdings: [Holding], name: Str, batch: Batch) -> Int {
+  holdings.sum(held => if held.pile == name and held.batch == batch { held.kg } else { 0 })
 }
 
 pub spec fn waste_listed(holdings: [Holding], batch: Batch) -> Int {

@@ -95,6 +95,10 @@ fn Stock.pop_oldest(edit self) -> Lot {
 
 // Lists the batches, oldest first.
 pub fn Stock.lots(self) -> List<Lot> {
+  claim every i in 0..result.size {
+    every j in 0..i { result[j].batch < result[i].batch }
+  }
+
   claim every batch: Batch {
     result.sum(lot => if lot.batch == batch { lot.kg } else { 0 }) == @kg_of(batch)
   }
@@ -104,7 +108,10 @@ pub fn Stock.lots(self) -> List<Lot> {
       == @kg_before(day)
   }
 
+  proof @weights.is_ascending_when_valid()
   var lots = List<Lot>()
   for entry in @weights.iter() { lots.push(Lot { batch: entry.key, kg: entry.value }) }
+  prove lots.size == @weights.entries().size
+  prove every i in 0..lots.size { lots[i].batch == @weights.entries()[i].key }
   lots
 }

@@ -176,6 +176,15 @@ pub fn Yard.overdue(self) -> List<Holding> {
       == if @today.day_number() > last_day { @piles.waste_kg_of(batch) } else { 0 }
   }
 
+  // Each entry sends the reader to the pile where that waste is.
+  claim every name: Text {
+    every batch: Batch {
+      spec is_late = @today.day_number() > batch.arrived.day_number() + @permit.max_days
+      piles.kg_listed(result, name, batch)
+        == if is_late and not @piles.is_product(name) { @piles.kg_at(name, batch) } else { 0 }
+    }
+  }
+
   claim result.sum(held => held.kg) == @overdue_kg()
   claim result.is_empty() == (@overdue_kg() == 0)
 
@@ -192,6 +201,13 @@ pub fn Yard.for_sale(self) -> List<Text> {
 
 // Names the piles that are ready for a sample and have none at the lab that could pass them.
 pub fn Yard.needs_sampling(self) -> List<Text> {
+  claim every name: Text {
+    result.has(name)
+      == (@piles.by_name.get(name) is some(pile)
+        and pile.quality.status == :untested
+        and pile.quality.covered_by.size == 0)
+  }
+
   @piles.names().filter(name => @piles.by_name[name].quality.needs_sampling())
 }
 
