@@ -1,4 +1,5 @@
 // Puts the yard's answers into words.
+import time
 import unicode
 import ./piles { Holding }
 import ./quality { Quality }
@@ -6,6 +7,15 @@ import ./stock { Weight }
 import ./yard { Yard }
 
 pub fn summary(books: Yard) -> Text {
+  spec piles_part = if books.piles.by_name.is_empty() { "" } else { pile_table(books) + "\n" }
+  spec overdue_part = if books.overdue_kg() == 0 {
+    ""
+  } else {
+    warning_line(books) + batch_table(books, books.overdue()) + "\n"
+  }
+
+  claim result == headline_lines(books) + "\n" + piles_part + overdue_part + balance_line(books)
+
   var sections: List<Text> = [headlines(books)]
   if not books.piles.by_name.is_empty() { sections.push(pile_table(books)) }
 
@@ -41,6 +51,8 @@ fn place(books: Yard, pile: Str?) -> Text {
 }
 
 fn headlines(books: Yard) -> Text {
+  claim result == headline_lines(books)
+
   waste_kg = books.piles.waste_kg()
   limit = books.permit.max_waste_kg
   excess = if waste_kg > limit { ", OVER THE LIMIT by {kg(waste_kg - limit)}" } else { "" }
@@ -84,6 +96,8 @@ fn overdue_warning(books: Yard, overdue: [Holding]) -> Text {
 }
 
 fn balance(books: Yard) -> Text {
+  claim result == balance_line(books)
+
   on_site = books.piles.by_name.values().sum(pile => pile.stock.kg)
   "Delivered {kg(books.delivered_kg)} = on site {kg(on_site)} + sold {kg(books.sold_kg)}"
     + " + disposed of {kg(books.disposed_kg)}\n"
@@ -134,6 +148,38 @@ spec fn warning_line(books: Yard) -> [u8] {
     + " of waste has been held for more than "
     + in_days(books.permit.max_days)
     + "\n"
+}
+
+spec fn headline_lines(books: Yard) -> [u8] {
+  sellable = books.for_sale().map(name => name + " (" + in_kg(books.piles.kg_in(name)) + ")")
+  line("Yard on ", time.date_text(books.today))
+    + line("Waste held:      ", waste_words(books))
+    + line("Gate can accept: ", in_kg(books.room_for(none)))
+    + line("May be sold:     ", listed(sellable))
+    + line("Needs sampling:  ", listed(books.needs_sampling()))
+}
+
+spec fn waste_words(books: Yard) -> [u8] {
+  held = books.piles.by_name.values()
+    .sum(pile => if pile.quality.status == :product { 0 } else { pile.stock.kg })
+  limit = books.permit.max_waste_kg
+  figures = in_kg(held) + " of " + in_kg(limit)
+  if held <= limit { figures } else { figures + ", OVER THE LIMIT by " + in_kg(held - limit) }
+}
+
+// The weight on site is what the other three leave, so the sum that's printed always adds up.
+spec fn balance_line(books: Yard) -> [u8] {
+  on_site = books.delivered_kg - books.sold_kg - books.disposed_kg
+  ("Delivered " + in_kg(books.delivered_kg))
+    + (" = on site " + in_kg(on_site))
+    + (" + sold " + in_kg(books.sold_kg))
+    + line(" + disposed of ", in_kg(books.disposed_kg))
+}
+
+spec fn line(label: [u8], value: [u8]) -> [u8] { label + value + "\n" }
+
+spec fn listed(items: [[u8]]) -> [u8] {
+  if items.size == 0 { "nothing" } else { items.join(", ") }
 }
 
 spec fn in_kg(weight: Int) -> [u8] { decimal_with_commas(weight) + " kg" }

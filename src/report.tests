@@ -32,3 +32,25 @@ test "the gate warns of all the overdue waste, whatever its room and whichever p
   expect gate(books, 1, pile).lines()[1..]
     == ["OVERDUE: {overdue_kg} kg of waste has been held for more than 10 days"]
 }
+
+test "a yard is over its limit from the first kilogram past it" {
+  (limit, held, room) = each(
+    (701, "700 kg of 701 kg", "1 kg"),
+    (700, "700 kg of 700 kg", "0 kg"),
+    (699, "700 kg of 699 kg, OVER THE LIMIT by 1 kg", "0 kg"),
+    (0, "700 kg of 0 kg, OVER THE LIMIT by 700 kg", "0 kg"),
+  )
+
+  expect summary(yard_on(14, limit)).lines()[1..3]
+    == ["Waste held:      {held}", "Gate can accept: {room}"]
+}
+
+test "the report lists overdue waste, whether the yard is under, at or over its weight limit" {
+  limit = each(701, 700, 699)
+  expect not summary(yard_on(14, limit)).contains("OVERDUE")
+  expect summary(yard_on(15, limit)).lines()[10..13] == [
+    "OVERDUE: 400 kg of waste has been held for more than 10 days",
+    "Batch  Arrived         Age  Weight  Pile    Status",
+    "T1     2027-01-04  11 days  400 kg  intake  waste, not crushed",
+  ]
+}
