@@ -1,34 +1,49 @@
 // Puts the yard's answers into words.
 import time
-import unicode
+import unicode { Align, format_table }
 import ./piles { Holding }
 import ./quality { Quality }
-import ./stock { Weight }
+import ./stock { Batch, Weight }
 import ./yard { Yard }
 
+const pile_columns: [Align; 3] = [:left, :right, :right]
+const batch_columns: [Align; 4] = [:left, :left, :right, :right]
+
 pub fn summary(books: Yard) -> Text {
-  spec piles_part = if books.piles.by_name.is_empty() { "" } else { pile_table(books) + "\n" }
+  spec piles_part = if books.piles.by_name.is_empty() {
+    ""
+  } else {
+    format_table(pile_rows(books), pile_columns) + "\n"
+  }
+
   spec overdue_part = if books.overdue_kg() == 0 {
     ""
   } else {
-    warning_line(books) + batch_table(books, books.overdue()) + "\n"
+    warning_line(books) + format_table(batch_rows(books, books.overdue()), batch_columns) + "\n"
   }
 
   claim result == headline_lines(books) + "\n" + piles_part + overdue_part + balance_line(books)
 
   var sections: List<Text> = [headlines(books)]
-  if not books.piles.by_name.is_empty() { sections.push(pile_table(books)) }
+  if not books.piles.by_name.is_empty() {
+    sections.push(format_table(pile_rows(books), pile_columns))
+  }
 
   overdue = books.overdue()
   if not overdue.is_empty() {
-    sections.push("{overdue_warning(books, overdue)}\n{batch_table(books, overdue)}")
+    listing = format_table(batch_rows(books, overdue), batch_columns)
+    sections.push("{overdue_warning(books, overdue)}\n{listing}")
   }
 
   sections.push(balance(books))
   sections.join("\n")
 }
 
-pub fn batches(books: Yard) -> Text { batch_table(books, books.piles.holdings()) }
+pub fn batches(books: Yard) -> Text {
+  claim result == format_table(batch_rows(books, books.piles.holdings()), batch_columns)
+
+  format_table(batch_rows(books, books.piles.holdings()), batch_columns)
+}
 
 pub fn gate(books: Yard, load: Weight, pile: Str?) -> Text {
   claim result
@@ -68,7 +83,11 @@ fn headlines(books: Yard) -> Text {
     """
 }
 
-fn pile_table(books: Yard) -> Text {
+fn pile_rows(books: Yard) -> List<List<Text>> {
+  spec names = books.piles.names()
+  claim result.size == 1 + names.size
+  claim every at, name in names { is_pile_row(result[1 + at], books, name) }
+
   var rows: List<List<Text>> = [["Pile", "Weight", "Oldest", "Status"]]
   for name in books.piles.names() {
     pile = books.piles.by_name[name]
@@ -76,10 +95,13 @@ fn pile_table(books: Yard) -> Text {
     rows.push([name, kg(pile.stock.kg), days(books.days_held(oldest)), describe(pile.quality)])
   }
 
-  unicode.format_table(rows, [:left, :right, :right])
+  rows
 }
 
-fn batch_table(books: Yard, holdings: [Holding]) -> Text {
+fn batch_rows(books: Yard, holdings: [Holding]) -> List<List<Text>> {
+  claim result.size == 1 + holdings.size
+  claim every at, held in holdings { is_batch_row(result[1 + at], books, held) }
+
   var rows: List<List<Text>> = [["Batch", "Arrived", "Age", "Weight", "Pile", "Status"]]
   for held in holdings {
     age = days(books.days_held(held.batch))
@@ -87,10 +109,14 @@ fn batch_table(books: Yard, holdings: [Holding]) -> Text {
     rows.push([held.batch.ticket, "{held.batch.arrived}", age, kg(held.kg), held.pile, status])
   }
 
-  unicode.format_table(rows, [:left, :left, :right, :right])
+  rows
 }
 
 fn overdue_warning(books: Yard, overdue: [Holding]) -> Text {
+  claim if overdue.sum(held => held.kg) == books.overdue_kg() {
+    result + "\n" == warning_line(books)
+  }
+
   weight = kg(overdue.sum(held => held.kg))
   "OVERDUE: {weight} of waste has been held for more than {days(books.permit.max_days)}"
 }
@@ -104,6 +130,8 @@ fn balance(books: Yard) -> Text {
 }
 
 fn describe(known: Quality) -> Text {
+  claim result == status_words(known)
+
   status = match known.status {
     :rubble => "waste, not crushed"
     :untested => "waste, untested"
@@ -174,6 +202,38 @@ spec fn balance_line(books: Yard) -> [u8] {
     + (" = on site " + in_kg(on_site))
     + (" + sold " + in_kg(books.sold_kg))
     + line(" + disposed of ", in_kg(books.disposed_kg))
+}
+
+spec fn is_pile_row(row: [Text], books: Yard, name: Text) -> Bool {
+  pile = books.piles.by_name.get(name) else return false
+  oldest = pile.stock.oldest() else return false
+  row == [name, in_kg(pile.stock.kg), age_words(books, oldest), status_words(pile.quality)]
+}
+
+spec fn is_batch_row(row: [Text], books: Yard, held: Holding) -> Bool {
+  pile = books.piles.by_name.get(held.pile) else return false
+  row == [
+    held.batch.ticket,
+    time.date_text(held.batch.arrived),
+    age_words(books, held.batch),
+    in_kg(held.kg),
+    held.pile,
+    status_words(pile.quality),
+  ]
+}
+
+spec fn age_words(books: Yard, batch: Batch) -> [u8] {
+  in_days(books.today.day_number() - batch.arrived.day_number())
+}
+
+spec fn status_words(known: Quality) -> [u8] {
+  lab = if known.covered_by.size > 0 { ", sample at the lab" } else { "" }
+  match known.status {
+    :rubble => "waste, not crushed" + lab
+    :untested => "waste, untested" + lab
+    :failed => "waste, failed" + lab
+    :product => "product" + lab
+  }
 }
 
 spec fn line(label: [u8], value: [u8]) -> [u8] { label + value + "\n" }

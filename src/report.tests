@@ -54,3 +54,16 @@ test "the report lists overdue waste, whether the yard is under, at or over its 
     "T1     2027-01-04  11 days  400 kg  intake  waste, not crushed",
   ]
 }
+
+test "a pile of any status says when it has a sample at the lab, in both tables" {
+  (status, entries) = each(
+    ("product", ""),
+    ("waste, failed", "2027-01-08 sample S2 type1\n2027-01-08 result S2 fail"),
+    ("waste, untested", "2027-01-08 crush type1 type1 200"),
+  )
+
+  (sampling, note) = each(("", ""), ("2027-01-09 sample S3 type1", ", sample at the lab"))
+  books = yard_on(9, 1000, "{entries}\n{sampling}")
+  expect summary(books).lines()[8] == "type1   200 kg  5 days  {status}{note}"
+  expect batches(books).lines()[2] == "T1     2027-01-04  5 days  200 kg  type1   {status}{note}"
+}

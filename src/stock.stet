@@ -32,6 +32,8 @@ pub spec fn Stock.kg_before(self, day: Int) -> Int {
     .sum(entry => if entry.key.arrived.day_number() < day { entry.value } else { 0 })
 }
 
+pub spec fn Stock.oldest(self) -> Batch? { @weights.entries().first()?.key }
+
 pub fn Stock.empty() -> Stock {
   claim result.kg == 0
   claim every batch: Batch { result.kg_of(batch) == 0 }
@@ -95,6 +97,7 @@ fn Stock.pop_oldest(edit self) -> Lot {
 
 // Lists the batches, oldest first.
 pub fn Stock.lots(self) -> List<Lot> {
+  claim result.first()?.batch == @oldest()
   claim every i in 0..result.size {
     every j in 0..i { result[j].batch < result[i].batch }
   }
