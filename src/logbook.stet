@@ -7,6 +7,7 @@ import ./yard { Event, Permit, Refusal, Yard }
 pub data Entry { date: Date, event: Event }
 
 pub type Problem =
+  | carriage_return
   | control_character
   | bad_date(Text)
   | bad_weight(Text)
@@ -29,6 +30,7 @@ pub data BadLine { number: Int, problem: Problem }
 BadLine is Shown {
   fn text(self) -> Text {
     reason = match @problem {
+      :carriage_return => "lines have to end with LF or CR LF, and not with CR alone"
       :control_character => "there's a control character in it"
       :bad_date(word) => "{word} isn't a date such as 2027-01-31"
       :bad_weight(word) => "{word} isn't a weight in whole kilograms, such as 18400"
@@ -77,6 +79,9 @@ fn replay_watching(log: Str, permit: Permit, before_entry: fn(Yard, Entry)) -> Y
 
 // Returns none for a line that's blank or only a comment.
 pub fn parse_line(line: Str) -> Entry? fails Problem {
+  // An editor may show a line break there, and a comment would then swallow the entries after it.
+  if line.trim().has('\r') { fail :carriage_return }
+
   var words = List<Str>()
   for word in line.words() {
     if word.starts_with("#") { break }

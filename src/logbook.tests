@@ -27,6 +27,13 @@ test "blank lines, comments, CR LF and a byte-order mark are skipped" {
   expect books.delivered_kg == 600
 }
 
+test "a comment can't swallow the entries of a log whose lines end with CR alone" {
+  first_line = each("# January", "2027-01-04 load T1 a 1  # first")
+  expect complaint("{first_line}\r2027-01-04 load T2 a 900\r")
+    == "line 1: lines have to end with LF or CR LF, and not with CR alone"
+  expect complaint("{first_line}\r\r\n2027-01-04 load T2 a 900\r") == "accepted"
+}
+
 test "a bad line is named, with its reason" {
   expect complaint("\n2027-02-29 sell a 1") == "line 2: 2027-02-29 isn't a date such as 2027-01-31"
   expect complaint("2027-01-04 sell a") == "line 1: expected DATE sell PILE KG"
