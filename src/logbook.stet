@@ -79,11 +79,29 @@ fn replay_watching(log: Str, permit: Permit, before_entry: fn(Yard, Entry)) -> Y
 
 // Returns none for a line that's blank or only a comment.
 pub fn parse_line(line: Str) -> Entry? fails Problem {
+  spec said = words_before_comment(line)
+  claim if succeeds {
+    if result is some(entry) { spells(said, entry.date, entry.event) } else { said.size == 0 }
+  }
+
+  // A well-formed line is never refused, whatever its comment says.
+  spec is_plain = not line.has('\r') and every word in said {
+    every byte in word { '!' <= byte <= '~' }
+  }
+
+  claim if is_plain and said.size == 0 { succeeds }
+  claim every entry: Entry {
+    if is_plain and spells(said, entry.date, entry.event) { succeeds }
+  }
+
   // An editor may show a line break there, and a comment would then swallow the entries after it.
   if line.trim().has('\r') { fail :carriage_return }
 
   var words = List<Str>()
   for word in line.words() {
+    invariant words + _rest.remaining() == line.word_list()
+    invariant every kept in words { not kept.starts_with("#") }
+
     if word.starts_with("#") { break }
 
     // Names are printed, and these could hide or rewrite a part of the report.
@@ -91,6 +109,7 @@ pub fn parse_line(line: Str) -> Entry? fails Problem {
     words.push(word)
   }
 
+  prove words == said
   first = try words.first()
   date = Date.parse(first) else fail :bad_date(first)
   name = words.get(1) else fail :unknown_event
@@ -99,6 +118,11 @@ pub fn parse_line(line: Str) -> Entry? fails Problem {
 }
 
 fn parse_event(keyword: Keyword, operands: [Str]) -> Event fails Problem {
+  claim if succeeds { spells_event(keyword.name, operands, result) }
+  claim every event: Event {
+    if spells_event(keyword.name, operands, event) { succeeds }
+  }
+
   match (keyword, operands) {
     (:load, [ticket, pile, kg]) => :load(ticket, pile, parse_weight(kg))
     (:crush, [source, target, kg]) => :crush(source, target, parse_weight(kg))
@@ -116,4 +140,37 @@ fn parse_event(keyword: Keyword, operands: [Str]) -> Event fails Problem {
 fn parse_weight(word: Str) -> Weight fails Problem {
   number = word.to_int() else fail :bad_weight(word)
   Weight.of(number) else fail :bad_weight(word)
+}
+
+// The claims above are in terms of these, which give the log's format as README.md does.
+
+spec fn words_before_comment(line: [u8]) -> [[u8]] {
+  words = line.word_list()
+  words[..words.find_where(word => word.starts_with("#")) else words.size]
+}
+
+spec fn spells(words: [[u8]], date: Date, event: Event) -> Bool {
+  words.size >= 2
+    and time.parsed_date(words[0]) == date
+    and spells_event(words[1], words[2..], event)
+}
+
+spec fn spells_event(verb: [u8], rest: [[u8]], event: Event) -> Bool {
+  match event {
+    :load(ticket, pile, kg) => verb == "load" and are_names_and_weight(rest, [ticket, pile], kg)
+    :crush(source, target, kg) =>
+      verb == "crush" and are_names_and_weight(rest, [source, target], kg)
+    :move(source, target, kg) => verb == "move" and are_names_and_weight(rest, [source, target], kg)
+    :sample(sample, pile) => verb == "sample" and rest == [sample, pile]
+    :lab_result(sample, :passed) => verb == "result" and rest == [sample, "pass"]
+    :lab_result(sample, :failed) => verb == "result" and rest == [sample, "fail"]
+    :sell(pile, kg) => verb == "sell" and are_names_and_weight(rest, [pile], kg)
+    :dispose(pile, kg) => verb == "dispose" and are_names_and_weight(rest, [pile], kg)
+  }
+}
+
+spec fn are_names_and_weight(words: [[u8]], names: [[u8]], kg: Int) -> Bool {
+  words.size == names.size + 1
+    and words[..names.size] == names
+    and parsed_int(words[names.size]) == kg
 }

@@ -27,6 +27,13 @@ test "blank lines, comments, CR LF and a byte-order mark are skipped" {
   expect books.delivered_kg == 600
 }
 
+test "a comment starts at any word that begins with #" {
+  comment = each("#", "#note", "# note", "## 2027-01-04", "#2027-01-04 sell a 1", "#\u{1b}")
+  expect parse_line(comment) is none
+  expect parse_line("2027-01-04 sell bay#2 5 {comment}")
+    == Entry { date: january(4), event: :sell("bay#2", 5) }
+}
+
 test "a comment can't swallow the entries of a log whose lines end with CR alone" {
   first_line = each("# January", "2027-01-04 load T1 a 1  # first")
   expect complaint("{first_line}\r2027-01-04 load T2 a 900\r")
