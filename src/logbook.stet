@@ -44,37 +44,68 @@ BadLine is Shown {
   }
 }
 
+const last_possible_day = Date { year: 9999, month: 12, day: 31 }
+
 // Returns the yard as it stood after the log's last entry.
 pub fn replay(log: Str, permit: Permit) -> Yard fails BadLine {
-  replay_watching(log, permit, (_, _) => {})
+  claim if succeeds { result.permit == permit }
+  claim if succeeds {
+    has_recorded(result, log.lines().filter(line => is_entry(line)))
+  }
+
+  replay_entries(log, permit, last_possible_day)
 }
 
 // Returns the yard as it stood at the end of `day`. Later entries are checked too, or one mistyped
 // year would silently hide the rest of the log.
 pub fn replay_until(log: Str, permit: Permit, day: Date) -> Yard fails BadLine {
-  var snapshot: Yard? = none
-  latest = replay_watching(log, permit, (books, next) => {
-    if next.date > day and snapshot is none { snapshot = books }
-  })
+  claim if succeeds { result.permit == permit and result.today == day }
+  claim if succeeds {
+    has_recorded(result, log.lines().filter(line => is_entry_by(line, day)))
+  }
 
-  var books = snapshot else latest
+  // Nothing that happened afterward gets into the answer.
+  claim if succeeds {
+    every (date, _) in result.recorded() { date <= day }
+  }
+
+  var books = replay_entries(log, permit, day)
   books.advance_to(day) catch _ { panic("these books have no entry after the day") }
   books
 }
 
-fn replay_watching(log: Str, permit: Permit, before_entry: fn(Yard, Entry)) -> Yard fails BadLine {
-  var books = Yard.new(permit)
-  for index, line in log.trim_prefix("\u{feff}").lines() {
+// Checks the whole log, and returns the yard as it stood after its last entry on or before `day`.
+fn replay_entries(log: Str, permit: Permit, day: Date) -> Yard fails BadLine {
+  claim if succeeds { result.permit == permit and result.today <= day }
+  claim if succeeds {
+    has_recorded(result, log.lines().filter(line => is_entry_by(line, day)))
+  }
+
+  claim if succeeds {
+    every (date, _) in result.recorded() { date <= day }
+  }
+
+  var books = Yard.new(permit), snapshot: Yard? = none
+  lines = log.lines()
+  for index, line in lines {
+    // The books go on past the day, so from then on the answer is in the snapshot.
+    spec answer = snapshot else books
+
+    invariant books.permit == permit and answer.permit == permit
+    invariant answer.today <= day and (snapshot is none or books.today > day)
+    invariant every (date, _) in answer.recorded() { date <= day }
+    invariant has_recorded(answer, lines[..index].filter(done => is_entry_by(done, day)))
+
     number = index + 1
     parsed = parse_line(line) catch problem { fail BadLine { number, problem } }
     entry = parsed else continue
-    before_entry(books, entry)
+    if entry.date > day and snapshot is none { snapshot = books }
     books.record(entry.date, entry.event) catch refusal {
       fail BadLine { number, problem: :refused(refusal) }
     }
   }
 
-  books
+  snapshot else books
 }
 
 // Returns none for a line that's blank or only a comment.
@@ -143,6 +174,21 @@ fn parse_weight(word: Str) -> Weight fails Problem {
 }
 
 // The claims above are in terms of these, which give the log's format as README.md does.
+
+// Whether the yard has recorded what each of these lines says, once and in order, and nothing else.
+spec fn has_recorded(books: Yard, lines: [[u8]]) -> Bool {
+  books.recorded().size == lines.size and every at, recorded in books.recorded() {
+    spells(words_before_comment(lines[at]), recorded.0, recorded.1)
+  }
+}
+
+spec fn is_entry(line: [u8]) -> Bool { words_before_comment(line).size > 0 }
+
+// Whether the line is an entry, and isn't dated after `day`.
+spec fn is_entry_by(line: [u8], day: Date) -> Bool {
+  first = words_before_comment(line).first() else return false
+  not (time.parsed_date(first) is some(date) and date > day)
+}
 
 spec fn words_before_comment(line: [u8]) -> [[u8]] {
   words = line.word_list()

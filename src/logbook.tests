@@ -71,6 +71,33 @@ test "a replay can end before, within or after the log" {
   expect (books.today, books.delivered_kg) == (day, kg)
 }
 
+const awaiting_result = """
+  2027-01-04 load T1 a 600
+  2027-01-04 crush a b 500
+  2027-01-04 sample S1 b
+  2027-01-04 result S1 pass
+  2027-01-04 crush a c 50
+  2027-01-04 sample S2 c
+  2027-01-04 sample S3 b
+  """
+
+test "an entry of any kind counts from its own day, and not from the day before" {
+  words = each(
+    "load T2 a 1",
+    "crush a c 1",
+    "move b c 1",
+    "sample S4 c",
+    "result S2 pass",
+    "result S3 fail",
+    "sell b 1",
+    "dispose a 1",
+  )
+
+  log = "{awaiting_result}\n2027-01-05 {words}"
+  expect replay_until(log, permit, january(4)) == replay(awaiting_result, permit)
+  expect replay_until(log, permit, january(5)) == replay(log, permit)
+}
+
 test "a mistyped year doesn't hide the entries after it" {
   expect replay_until("2072-01-03 load T0 a 1\n{two_loads}", permit, january(31)) fails BadLine {
     number: 2,

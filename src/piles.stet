@@ -145,6 +145,9 @@ pub fn Piles.draw(edit self, name: Str, kg: Weight) -> Pile {
     @waste_kg_of(batch) + result.waste_kg_of(batch) == (old self).waste_kg_of(batch)
   }
 
+  claim (old @by_name).get(name) is some(whole) and identical(result.quality, whole.quality)
+  claim if @by_name.get(name) is some(left) { identical(left.quality, result.quality) }
+
   var pile = @by_name.swap_remove(name) else panic("a pile that has weight exists")
   if kg == pile.stock.kg { return pile }
 
@@ -170,6 +173,20 @@ pub fn Piles.tip(edit self, name: Str, take added: Pile) {
     @waste_kg_of(batch) >= (old self).waste_kg_of(batch) + (old added).waste_kg_of(batch)
   }
 
+  spec is_new = (old self).kg_in(name) == 0
+  claim @is_product(name)
+    == (old added.quality.status == :product and (is_new or (old self).is_product(name)))
+  claim every sample: Text {
+    @is_covered(name, sample)
+      == ((old added).quality.covered_by.has(sample)
+        and (is_new or (old self).is_covered(name, sample)))
+  }
+
+  claim every sample: Text {
+    @is_touched(name, sample)
+      == ((old added).quality.touched_by.has(sample) or (old self).is_touched(name, sample))
+  }
+
   if edit @by_name.get(name) is some(pile) {
     pile.quality.mix(added.quality)
     pile.stock.absorb(added.stock)
@@ -188,6 +205,21 @@ pub fn Piles.take_sample(edit self, name: Str, sample: Str) {
 // The sampled material may be in any pile by now.
 pub fn Piles.apply_result(edit self, sample: Str, verdict: Verdict) {
   claim every name: Text { @kg_in(name) == (old self).kg_in(name) }
+  claim every name: Text {
+    @is_product(name) == match verdict {
+      :passed => (old self).is_product(name) or (old self).is_covered(name, sample)
+      :failed => (old self).is_product(name) and not (old self).is_touched(name, sample)
+    }
+  }
+
+  claim every name: Text {
+    spec has_failed = verdict == :failed and (old self).is_touched(name, sample)
+    every other: Text {
+      @is_covered(name, other)
+        == (other != sample and not has_failed and (old self).is_covered(name, other))
+    }
+  }
+
   claim every name: Text {
     every other: Text {
       @is_touched(name, other) == (other != sample and (old self).is_touched(name, other))

@@ -72,6 +72,11 @@ pub fn Quality.apply_result(edit self, sample: Str, verdict: Verdict) {
     @touched_by.has(other) == (other != sample and (old @touched_by).has(other))
   }
 
+  spec has_failed = verdict == :failed and (old @touched_by).has(sample)
+  claim every other: Text {
+    @covered_by.has(other) == (other != sample and not has_failed and (old @covered_by).has(other))
+  }
+
   was_covered = @covered_by.swap_remove(sample)
   was_touched = @touched_by.swap_remove(sample)
   match verdict {

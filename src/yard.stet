@@ -49,6 +49,14 @@ Refusal is Shown {
 
 type SampleState = at_lab | reported
 
+// Every event that a yard has recorded, in order. Only claims read it, and it isn't stored.
+type History { events: ProofOnly<List<(Date, Event)>> = proof_only([]) }
+
+// Yards are compared by their state, however they came by it.
+History is Equal {
+  fn equals(self, _other: History) -> Bool { true }
+}
+
 pub type Yard {
   pub readonly permit: Permit,
   pub readonly today: Date = Date { year: 0, month: 1, day: 1 },
@@ -56,11 +64,14 @@ pub type Yard {
   pub readonly delivered_kg: Kg = 0,
   pub readonly sold_kg: Kg = 0,
   pub readonly disposed_kg: Kg = 0,
+  history: History = History {},
   tickets: Set<Text> = Set(),
   samples: Map<Text, SampleState> = Map(),
 }
   // No kilogram appears or vanishes.
   claim @delivered_kg == @piles.total_kg() + @sold_kg + @disposed_kg
+
+pub spec fn Yard.recorded(self) -> [(Date, Event)] { @history.events }
 
 pub fn Yard.new(permit: Permit) -> Yard { Yard { permit, piles: Piles.empty() } }
 
@@ -69,7 +80,11 @@ pub fn Yard.new(permit: Permit) -> Yard { Yard { permit, piles: Piles.empty() } 
 pub fn Yard.record(edit self, date: Date, event: Event) fails Refusal {
   claim if fails { identical(self, old self) }
 
-  claim if succeeds { @today == date and @permit == old @permit }
+  claim if succeeds {
+    old @today <= date and @today == date and @permit == old @permit
+  }
+
+  claim if succeeds { @recorded() == (old self).recorded() + [(date, event)] }
 
   // What's in a pile can always be crushed, moved or sent away.
   claim if event is :crush(source, _, kg) | :move(source, _, kg) | :dispose(source, kg) {
@@ -111,9 +126,9 @@ pub fn Yard.record(edit self, date: Date, event: Event) fails Refusal {
 
   claim @sold_kg == old @sold_kg + if succeeds and event is :sell(_, kg) { kg } else { 0 }
 
-  claim if succeeds { product_has_passed(old @piles, event, @piles) }
-  claim if succeeds { cover_is_complete(old @piles, event, @piles) }
-  claim if succeeds { samples_follow_material(old @piles, event, @piles) }
+  claim if succeeds { product_has_passed(old @piles, event, @piles) } by { cases event }
+  claim if succeeds { cover_is_complete(old @piles, event, @piles) } by { cases event }
+  claim if succeeds { samples_follow_material(old @piles, event, @piles) } by { cases event }
 
   // No shuffling can hide waste from the permit. It has to pass a test or be sent away.
   claim if succeeds and event is not :lab_result(_, :passed) | :dispose(_, _) {
@@ -156,10 +171,12 @@ pub fn Yard.record(edit self, date: Date, event: Event) fails Refusal {
   }
 
   @today = date
+  @history.events = proof_only(@history.events + [(date, event)])
 }
 
 // Lets time pass, so that ages are worked out for that day.
 pub fn Yard.advance_to(edit self, date: Date) fails Refusal {
+  claim succeeds == (date >= old @today)
   claim identical(self, if succeeds { Yard { ..old self, today: date } } else { old self })
 
   if date < @today { fail :out_of_order(@today) }
