@@ -49,9 +49,7 @@ const last_possible_day = Date { year: 9999, month: 12, day: 31 }
 // Returns the yard as it stood after the log's last entry.
 pub fn replay(log: Str, permit: Permit) -> Yard fails BadLine {
   claim if succeeds { result.permit == permit }
-  claim if succeeds {
-    has_recorded(result, log.lines().filter(line => is_entry(line)))
-  }
+  claim if succeeds { has_replayed(result, log) }
 
   replay_entries(log, permit, last_possible_day)
 }
@@ -60,9 +58,7 @@ pub fn replay(log: Str, permit: Permit) -> Yard fails BadLine {
 // year would silently hide the rest of the log.
 pub fn replay_until(log: Str, permit: Permit, day: Date) -> Yard fails BadLine {
   claim if succeeds { result.permit == permit and result.today == day }
-  claim if succeeds {
-    has_recorded(result, log.lines().filter(line => is_entry_by(line, day)))
-  }
+  claim if succeeds { has_replayed_until(result, log, day) }
 
   // Nothing that happened afterward gets into the answer.
   claim if succeeds {
@@ -77,9 +73,7 @@ pub fn replay_until(log: Str, permit: Permit, day: Date) -> Yard fails BadLine {
 // Checks the whole log, and returns the yard as it stood after its last entry on or before `day`.
 fn replay_entries(log: Str, permit: Permit, day: Date) -> Yard fails BadLine {
   claim if succeeds { result.permit == permit and result.today <= day }
-  claim if succeeds {
-    has_recorded(result, log.lines().filter(line => is_entry_by(line, day)))
-  }
+  claim if succeeds { has_replayed_until(result, log, day) }
 
   claim if succeeds {
     every (date, _) in result.recorded() { date <= day }
@@ -174,6 +168,14 @@ fn parse_weight(word: Str) -> Weight fails Problem {
 }
 
 // The claims above are in terms of these, which give the log's format as README.md does.
+
+pub spec fn has_replayed(books: Yard, log: Str) -> Bool {
+  has_recorded(books, log.lines().filter(line => is_entry(line)))
+}
+
+pub spec fn has_replayed_until(books: Yard, log: Str, day: Date) -> Bool {
+  has_recorded(books, log.lines().filter(line => is_entry_by(line, day)))
+}
 
 // Whether the yard has recorded what each of these lines says, once and in order, and nothing else.
 spec fn has_recorded(books: Yard, lines: [[u8]]) -> Bool {

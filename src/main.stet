@@ -36,6 +36,24 @@ fn today() -> Date {
 }
 
 fn read_books(options: Options, file: cli.FileOrDash) -> Yard {
+  claim if succeeds {
+    result.permit.max_waste_kg == options.max_kg and result.permit.max_days == options.max_days
+  }
+
+  claim if succeeds and options.on is some(day) { result.today == day }
+  claim if succeeds and options.on is none {
+    any today() returned day { result.today == day }
+  }
+
+  claim if succeeds {
+    any io.Reader.read_all returned input {
+      input.utf8() is some(text) and match options.on {
+        some(day) => logbook.has_replayed_until(result, text, day)
+        none => logbook.has_replayed(result, text)
+      }
+    }
+  }
+
   permit = Permit { max_waste_kg: options.max_kg, max_days: options.max_days }
   bytes = io.reader_or_stdin(file.path()).read_all() catch e { fail Failure.bad_input("{e}") }
   log = bytes.utf8() else fail Failure.bad_input("the log isn't UTF-8")
@@ -51,6 +69,8 @@ fn read_books(options: Options, file: cli.FileOrDash) -> Yard {
 }
 
 fn print(text: Str) {
+  claim if succeeds { io.printed() == text }
+
   io.with_stdout(add => add(text)) catch e {
     fail Failure.write_failed("the output is incomplete: {e.text()}")
   }
@@ -58,6 +78,17 @@ fn print(text: Str) {
 
 // Returns the exit code.
 fn run(options: Options) -> u8 {
+  claim if succeeds {
+    any read_books(given, _) returned books {
+      identical(given, options) and match options.command {
+        :report(_) => io.printed() == report.summary(books) and result == 0
+        :batches(_) => io.printed() == report.batches(books) and result == 0
+        :gate(_, kg, pile) => io.printed() == report.gate(books, kg, pile)
+          and result == if kg <= books.room_for(pile) { 0 } else { 1 }
+      }
+    }
+  }
+
   match options.command {
     :report(log) => print(report.summary(read_books(options, log)))
     :batches(log) => print(report.batches(read_books(options, log)))

@@ -129,6 +129,29 @@ test "input that can't be used gets a reason and no answer" with scenarios {
   })
 }
 
+test "--on leaves out the next day's result, and still checks the entries after it" with scenarios {
+  with_tool(() => {
+    lines =
+      run_command("report yard.log {limits} --on 2026-11-19").stdout.lines().map(line => "{line}")
+    expect lines[1] == "Waste held:      59,550 kg of 60,000 kg"
+    expect lines[3] == "May be sold:     nothing"
+
+    log = concat([example, "2027-01-06 sell type1 1"])
+    expect run_command("gate - 1 {limits} --on 2026-11-19", input: log)
+      == refusal("line 16: pile type1 counts as waste, so it can't be sold")
+  })
+}
+
+test "the gate's exit code allows for the product that a load would spoil" with scenarios {
+  (load, exit_code, verdict) = each((950, u8(0), "Yes"), (951, u8(1), "No"))
+  stdout = "{verdict}: there's room for 950 kg on type1, where a load would turn 10,000 kg of"
+    + " product back into waste\n"
+  with_tool(() => {
+    expect run_command("gate yard.log {load} type1 {limits} --on 2026-12-20")
+      == CommandResult { exit_code, stdout }
+  })
+}
+
 test "a reader that goes away ends the tool with 141" with scenarios {
   with_tool(() => {
     process = start_command("report yard.log {limits}")
