@@ -21,7 +21,11 @@ type Command =
   | report(log: cli.FileOrDash)   // say what may be sold, what needs sampling and what's overdue
   | batches(log: cli.FileOrDash)  // list each batch's age, pile and status
   // say whether a load may come in, and exit with 1 if not
-  | gate(log: cli.FileOrDash, kg: Weight, pile: Text?)
+  | gate(log: cli.FileOrDash, kg: Weight, pile: PileName?)
+
+// The gate's answer repeats this name, so a line break in it could put a "Yes" under a "No".
+type PileName = Text
+  where not it.chars.any(char => char.is_unsafe_to_print()), "can't have a control character in it"
 
 Options is cli.Cli {
   max_kg as "--max-kg KG", max_days as "--max-days DAYS", on as "--on DATE", command as "COMMAND"

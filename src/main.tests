@@ -126,6 +126,8 @@ test "input that can't be used gets a reason and no answer" with scenarios {
       == refusal("today is 2027-01-08, but the log has already reached 2027-01-09")
     expect run_command("report yard.log --max-kg -1 --max-days 1")
       == refusal("--max-kg must be at least 0 (see --help)")
+    expect run_command("gate yard.log 951 'a\nYes' {limits}")
+      == refusal("PILE: can't have a control character in it (see --help)")
   })
 }
 
