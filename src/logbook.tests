@@ -52,6 +52,21 @@ test "a bad line is named, with its reason" {
     == "line 1: after the date, expected one of: load, crush, move, sample, result, sell, dispose"
 }
 
+test "a name that's reused, or a sample that can't be taken, is refused with the reason" {
+  (words, reason) = each(
+    ("load T1 a 1", "ticket T1 has already been used"),
+    ("load T2 a 9223372036854775807", "the total delivered is too large to count"),
+    ("sample S4 a", "pile a has uncrushed rubble in it, so it can't be sampled"),
+    ("sample S1 b", "sample S1 has already been taken"),
+    ("sample S2 b", "sample S2 has already been taken"),
+    ("result S1 fail", "sample S1 already has a result"),
+    ("result S4 pass", "sample S4 was never taken"),
+    ("move a b 51", "pile a holds only 50 kg"),
+  )
+
+  expect complaint("{awaiting_result}\n2027-01-05 {words}") == "line 8: {reason}"
+}
+
 test "a weight is a whole number of kilograms above zero" {
   word = each("0", "-5", "18.400", "18,400", "18t", "9223372036854775808")
   expect parse_line("2027-01-04 load T1 a {word}") fails :bad_weight(_)

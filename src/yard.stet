@@ -91,6 +91,43 @@ pub fn Yard.record(edit self, date: Date, event: Event) fails Refusal {
     succeeds == (date >= old @today and kg <= (old @piles).kg_in(source))
   }
 
+  // A load is recorded even if it breaks the permit, so the books never hide one.
+  claim if event is :load(ticket, _, kg) {
+    succeeds
+      == (date >= old @today
+        and not (old @tickets).has(ticket)
+        and old @delivered_kg + kg <= Int.max_value())
+  }
+
+  // Any pile that has all been crushed can be sampled, and each sample gets one result.
+  claim if event is :sample(sample, pile) {
+    spec is_crushed =
+      (old @piles).by_name.get(pile) is some(found) and found.quality.status != :rubble
+    succeeds == (date >= old @today and is_crushed and not (old @samples).has(sample))
+  }
+
+  claim if event is :lab_result(sample, _) {
+    succeeds == (date >= old @today and (old @samples).get(sample) == :at_lab)
+  }
+
+  // No ticket or sample is forgotten, so its name can't be used again.
+  claim if succeeds {
+    every ticket: Text {
+      @tickets.has(ticket)
+        == ((old @tickets).has(ticket) or (event is :load(used, _, _) and used == ticket))
+    }
+  }
+
+  claim if succeeds {
+    every sample: Text {
+      match event {
+        :sample(taken, _) if taken == sample => @samples.get(sample) == :at_lab
+        :lab_result(reported, _) if reported == sample => @samples.get(sample) == :reported
+        else => @samples.get(sample) == (old @samples).get(sample)
+      }
+    }
+  }
+
   claim @delivered_kg
     == old @delivered_kg + if succeeds and event is :load(_, _, kg) { kg } else { 0 }
   claim @disposed_kg
