@@ -1,5 +1,5 @@
 // The piles in a yard, by name. A pile exists for as long as there's something in it.
-import ./quality { Quality, Status, Verdict }
+import ./quality { Quality, Status, Verdict, grade }
 import ./stock { Batch, Stock, Weight }
 
 pub data Pile { stock: Stock, quality: Quality }
@@ -117,6 +117,13 @@ pub spec fn waste_listed_before(holdings: [Holding], day: Int) -> Int {
   })
 }
 
+// Bare ground ranks above any pile, since it takes nothing from what's tipped on it.
+pub spec fn bare_ground() -> Int { grade(:product) + 1 }
+
+pub spec fn Piles.grade_of(self, name: Str) -> Int {
+  if @by_name.get(name) is some(pile) { grade(pile.quality.status) } else { bare_ground() }
+}
+
 // Whether everything in the pile was there to be sampled.
 pub spec fn Piles.is_covered(self, name: Str, sample: Str) -> Bool {
   @by_name.get(name) is some(pile) and pile.quality.covered_by.has(sample)
@@ -125,6 +132,14 @@ pub spec fn Piles.is_covered(self, name: Str, sample: Str) -> Bool {
 // Whether anything in the pile was there to be sampled.
 pub spec fn Piles.is_touched(self, name: Str, sample: Str) -> Bool {
   @by_name.get(name) is some(pile) and pile.quality.touched_by.has(sample)
+}
+
+pub spec fn Piles.grade_after_result(self, name: Str, sample: Str, verdict: Verdict) -> Int {
+  match verdict {
+    :passed if @is_covered(name, sample) => grade(:product)
+    :failed if @is_touched(name, sample) => min(@grade_of(name), grade(:failed))
+    else => @grade_of(name)
+  }
 }
 
 // Takes `kg` out of a pile. What's known about the pile goes with it.
@@ -173,6 +188,8 @@ pub fn Piles.tip(edit self, name: Str, take added: Pile) {
     @waste_kg_of(batch) >= (old self).waste_kg_of(batch) + (old added).waste_kg_of(batch)
   }
 
+  claim @grade_of(name) == min((old self).grade_of(name), grade(old added.quality.status))
+
   spec is_new = (old self).kg_in(name) == 0
   claim @is_product(name)
     == (old added.quality.status == :product and (is_new or (old self).is_product(name)))
@@ -205,6 +222,10 @@ pub fn Piles.take_sample(edit self, name: Str, sample: Str) {
 // The sampled material may be in any pile by now.
 pub fn Piles.apply_result(edit self, sample: Str, verdict: Verdict) {
   claim every name: Text { @kg_in(name) == (old self).kg_in(name) }
+  claim every name: Text {
+    @grade_of(name) == (old self).grade_after_result(name, sample, verdict)
+  }
+
   claim every name: Text {
     @is_product(name) == match verdict {
       :passed => (old self).is_product(name) or (old self).is_covered(name, sample)

@@ -6,6 +6,16 @@ pub type Status =
   | failed
   | product  // It has passed, and is no longer waste.
 
+// Ranks the statuses from worst to best, for claims.
+pub spec fn grade(status: Status) -> Int {
+  match status {
+    :rubble => 0
+    :failed => 1
+    :untested => 2
+    :product => 3
+  }
+}
+
 pub type Verdict = passed | failed
 
 // The two sets name samples that are still at the lab.
@@ -40,6 +50,7 @@ table mixture(a: Status, b: Status) -> Status {
 }
 
 pub fn Quality.mix(edit self, other: Quality) {
+  claim grade(@status) == min(grade(old @status), grade(other.status))
   claim (@status == :product) == (old @status == :product and other.status == :product)
   claim every sample: Text {
     @covered_by.has(sample) == ((old @covered_by).has(sample) and other.covered_by.has(sample))
@@ -63,6 +74,12 @@ pub fn Quality.take_sample(edit self, sample: Str) {
 
 // Takes in a sample's result, which may have nothing to do with this pile.
 pub fn Quality.apply_result(edit self, sample: Str, verdict: Verdict) {
+  claim grade(@status) == match verdict {
+    :passed if (old @covered_by).has(sample) => grade(:product)
+    :failed if (old @touched_by).has(sample) => min(grade(old @status), grade(:failed))
+    else => grade(old @status)
+  }
+
   claim (@status == :product) == match verdict {
     :passed => old @status == :product or (old @covered_by).has(sample)
     :failed => old @status == :product and not (old @touched_by).has(sample)

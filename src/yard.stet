@@ -1,7 +1,7 @@
 // A yard's books. Record what happened, in order, and then ask about the result.
 import time { Date }
-import ./piles { Holding, Pile, Piles }
-import ./quality { Quality, Verdict }
+import ./piles { Holding, Pile, Piles, bare_ground }
+import ./quality { Quality, Verdict, grade }
 import ./stock { Batch, Kg, Stock, Weight }
 
 pub type Days = Int where it >= 0
@@ -165,6 +165,7 @@ pub fn Yard.record(edit self, date: Date, event: Event) fails Refusal {
 
   claim if succeeds { product_has_passed(old @piles, event, @piles) } by { cases event }
   claim if succeeds { cover_is_complete(old @piles, event, @piles) } by { cases event }
+  claim if succeeds { status_is_worst_part(old @piles, event, @piles) } by { cases event }
   claim if succeeds { samples_follow_material(old @piles, event, @piles) } by { cases event }
 
   // No shuffling can hide waste from the permit. It has to pass a test or be sent away.
@@ -327,19 +328,39 @@ spec fn product_has_passed(was: Piles, event: Event, now: Piles) -> Bool {
   }
 }
 
-// A sample never covers a pile that holds anything which wasn't there when it was taken.
+// A sample never covers a pile that holds anything which wasn't there when it was taken. Otherwise
+// it does, until its result comes or another sample fails the pile.
 spec fn cover_is_complete(was: Piles, event: Event, now: Piles) -> Bool {
   every name: Text {
     every sample: Text {
-      if now.is_covered(name, sample) {
-        match event {
-          :sample(taken, pile) if taken == sample and pile == name => true
-          :load(_, target, _) | :crush(_, target, _) if target == name => false
-          :move(source, target, _) if target == name => was.is_covered(source, sample)
-            and (was.is_covered(name, sample) or was.kg_in(name) == 0)
-          else => was.is_covered(name, sample)
-        }
+      now.is_covered(name, sample) == match event {
+        :sample(taken, pile) if taken == sample and pile == name => true
+        :load(_, target, _) | :crush(_, target, _) if target == name => false
+        :move(source, target, _) if target == name =>
+          was.is_covered(source, sample) and (was.is_covered(name, sample) or was.kg_in(name) == 0)
+        :lab_result(reported, _) if reported == sample => false
+        :lab_result(reported, :failed) if was.is_touched(name, reported) => false
+        else => was.is_covered(name, sample) and now.kg_in(name) > 0
       }
+    }
+  }
+}
+
+// A pile has the status of its worst part, so rubble stays rubble until all of it is crushed.
+spec fn status_is_worst_part(was: Piles, event: Event, now: Piles) -> Bool {
+  every name: Text {
+    spec left = if was.kg_in(name) > kg_drawn(event, name) {
+      was.grade_of(name)
+    } else {
+      bare_ground()
+    }
+
+    now.grade_of(name) == match event {
+      :load(_, target, _) if target == name => grade(:rubble)
+      :crush(_, target, _) if target == name => min(left, grade(:untested))
+      :move(source, target, _) if target == name => min(left, was.grade_of(source))
+      :lab_result(sample, verdict) => was.grade_after_result(name, sample, verdict)
+      else => left
     }
   }
 }
