@@ -163,6 +163,12 @@ pub fn Piles.draw(edit self, name: Str, kg: Weight) -> Pile {
   claim (old @by_name).get(name) is some(whole) and identical(result.quality, whole.quality)
   claim if @by_name.get(name) is some(left) { identical(left.quality, result.quality) }
 
+  claim every batch: Batch {
+    @kg_at(name, batch) + result.stock.kg_of(batch) == (old self).kg_at(name, batch)
+  }
+
+  claim if @by_name.get(name) is some(left) { result.stock.is_no_newer_than(left.stock) }
+
   var pile = @by_name.swap_remove(name) else panic("a pile that has weight exists")
   if kg == pile.stock.kg { return pile }
 
@@ -186,6 +192,10 @@ pub fn Piles.tip(edit self, name: Str, take added: Pile) {
 
   claim every batch: Batch {
     @waste_kg_of(batch) >= (old self).waste_kg_of(batch) + (old added).waste_kg_of(batch)
+  }
+
+  claim every batch: Batch {
+    @kg_at(name, batch) == (old self).kg_at(name, batch) + (old added).stock.kg_of(batch)
   }
 
   claim @grade_of(name) == min((old self).grade_of(name), grade(old added.quality.status))

@@ -34,6 +34,14 @@ pub spec fn Stock.kg_before(self, day: Int) -> Int {
 
 pub spec fn Stock.oldest(self) -> Batch? { @weights.entries().first()?.key }
 
+pub spec fn Stock.is_no_newer_than(self, other: Stock) -> Bool {
+  every mine: Batch {
+    every theirs: Batch {
+      if @kg_of(mine) > 0 and other.kg_of(theirs) > 0 { mine <= theirs }
+    }
+  }
+}
+
 pub fn Stock.empty() -> Stock {
   claim result.kg == 0
   claim every batch: Batch { result.kg_of(batch) == 0 }
@@ -60,8 +68,12 @@ pub fn Stock.draw(edit self, kg: Weight) -> Stock {
     @kg_of(batch) + result.kg_of(batch) == (old self).kg_of(batch)
   }
 
+  claim result.is_no_newer_than(self)
+
   var drawn = Stock.empty()
   while drawn.kg < kg {
+    invariant drawn.is_no_newer_than(self)
+
     lot = @pop_oldest()
     wanted = kg - drawn.kg
     if lot.kg > wanted { @add(lot.batch, lot.kg - wanted) }
@@ -88,6 +100,10 @@ fn Stock.pop_oldest(edit self) -> Lot {
   claim @kg == old @kg - result.kg
   claim every batch: Batch {
     @kg_of(batch) == (old self).kg_of(batch) - if batch == result.batch { result.kg } else { 0 }
+  }
+
+  claim every batch: Batch {
+    if (old self).kg_of(batch) > 0 { result.batch <= batch }
   }
 
   oldest = @weights.pop_first() else panic("stock that has weight has a batch")

@@ -155,6 +155,17 @@ pub fn Yard.record(edit self, date: Date, event: Event) fails Refusal {
     }
   }
 
+  // Nothing leaves a pile while an older batch stays behind.
+  claim if succeeds
+      and event is :crush(source, _, _)
+        | :move(source, _, _)
+        | :sell(source, _)
+        | :dispose(source, _) {
+    oldest_left_first(old @piles, source, @piles)
+  } by {
+    cases event
+  }
+
   // Product can be sold, and nothing else can.
   claim if event is :sell(pile, kg) {
     succeeds
@@ -311,6 +322,16 @@ spec fn kg_drawn(event: Event, name: Text) -> Int {
     :crush(source, _, kg) | :move(source, _, kg) if source == name => kg
     :sell(source, kg) | :dispose(source, kg) if source == name => kg
     else => 0
+  }
+}
+
+spec fn oldest_left_first(was: Piles, name: Text, now: Piles) -> Bool {
+  every gone: Batch {
+    every kept: Batch {
+      if now.kg_at(name, gone) < was.kg_at(name, gone) and now.kg_at(name, kept) > 0 {
+        gone.arrived <= kept.arrived
+      }
+    }
   }
 }
 
