@@ -1,12 +1,18 @@
 // Compares the yard with a slow model that follows every kilogram by itself.
 import random
 import time { Date }
+import ./logbook
 import ./quality { Verdict }
+import ./report
 import ./yard { Event, Permit, Yard }
 
 const max_waste_kg = 12
 const max_days = 3
 const pile_names: [Str; 3] = ["a", "b", "c"]
+
+fn date_of(day: Int) -> Date {
+  Date { year: 2028, month: 2, day: 20 }.plus_days(day) else panic("it's in 2028")
+}
 
 data Kilo {
   load: Int,
@@ -157,7 +163,7 @@ test "the yard agrees with the model after every event" {
   var books = Yard.new(Permit { max_waste_kg, max_days }), model = Model {}
   for step in 0..150 {
     if rng.below(5) == 0 { model.day += 1 }
-    date = Date { year: 2028, month: 2, day: 20 }.plus_days(model.day) else panic("it's in 2028")
+    date = date_of(model.day)
     event = model.random_event(edit rng, step)
 
     var was_recorded = true
@@ -165,5 +171,106 @@ test "the yard agrees with the model after every event" {
     expect was_recorded == model.apply(event)
     books.advance_to(date)
     model.expect_matches(books)
+  }
+}
+
+fn log_words(event: Event) -> Text {
+  match event {
+    :load(ticket, pile, kg) => "load {ticket} {pile} {kg}"
+    :crush(source, target, kg) => "crush {source} {target} {kg}"
+    :move(source, target, kg) => "move {source} {target} {kg}"
+    :sample(sample, pile) => "sample {sample} {pile}"
+    :lab_result(sample, :passed) => "result {sample} pass"
+    :lab_result(sample, :failed) => "result {sample} fail"
+    :sell(pile, kg) => "sell {pile} {kg}"
+    :dispose(pile, kg) => "dispose {pile} {kg}"
+  }
+}
+
+// Splits an answer into lines, without the padding of its columns.
+fn unpadded(answer: Str) -> List<Text> { answer.lines().map(line => line.words().list().join(" ")) }
+
+fn Model.age(self, kilo: Kilo) -> Text { (@day - kilo.arrived).with_noun("day") }
+
+fn Model.wording(self, kilo: Kilo) -> Text {
+  status = match @status(kilo.pile)[..] {
+    "product" => "product"
+    "rubble" => "waste, not crushed"
+    other => "waste, {other}"
+  }
+
+  if kilo.can_pass_by.is_empty() { status } else { "{status}, sample at the lab" }
+}
+
+fn Model.batch_lines(self, kilos: [Kilo]) -> List<Text> {
+  var lines: List<Text> = ["Batch Arrived Age Weight Pile Status"]
+  for load in 1..=@loads {
+    for name in pile_names {
+      lot = kilos.filter(kilo => kilo.load == load and kilo.pile == name)
+      kilo = lot.first() else continue
+      lines.push(
+        "T{load} {date_of(kilo.arrived)} {@age(kilo)} {lot.size} kg {name} {@wording(kilo)}"
+      )
+    }
+  }
+
+  lines
+}
+
+// Compares what the user reads with the model. The balance is left to report's claims.
+fn Model.expect_words(self, books: Yard) {
+  waste = @kilos.filter(kilo => not kilo.has_passed)
+  late = waste.filter(kilo => @day - kilo.arrived > max_days)
+  warning = "OVERDUE: {late.size} kg of waste has been held for more than {max_days} days"
+  lines = unpadded(report.summary(books))
+
+  over = waste.size - max_waste_kg
+  excess = if over > 0 { ", OVER THE LIMIT by {over} kg" } else { "" }
+  expect lines[..3] == [
+    "Yard on {date_of(@day)}",
+    "Waste held: {waste.size} kg of {max_waste_kg} kg{excess}",
+    "Gate can accept: {max(-over, 0)} kg",
+  ]
+
+  var tables = List<Text>()
+  if not @kilos.is_empty() { tables.append(["", "Pile Weight Oldest Status"]) }
+  for name in pile_names {
+    pile = @kilos_in(name)
+    oldest = pile.first() else continue
+    tables.push("{name} {pile.size} kg {@age(oldest)} {@wording(oldest)}")
+  }
+
+  if not late.is_empty() { tables.append(["", warning] + @batch_lines(late)) }
+  expect lines[5..lines.size - 2] == tables
+  expect unpadded(report.batches(books)) == @batch_lines(@kilos)
+
+  for name in pile_names {
+    room = max(max_waste_kg - @kilos.count(kilo => kilo.pile == name or not kilo.has_passed), 0)
+    for load in [max(room, 1), room + 1] {
+      answer = unpadded(report.gate(books, load, name))
+      verdict = if load <= room { "Yes" } else { "No" }
+      expect answer[0].starts_with("{verdict}: there's room for {room} kg on ")
+      expect answer[1..] == if late.is_empty() { [] } else { [warning] }
+    }
+  }
+}
+
+test "the answers from a whole log agree with the model at the end of each day" {
+  var rng = random.new(each(0..40))
+  var model = Model {}, evenings = List<Model>(), log = ""
+  for step in 0..100 {
+    while rng.below(5) == 0 {
+      evenings.push(model)
+      model.day += 1
+    }
+
+    event = model.random_event(edit rng, step)
+    if model.apply(event) { log.add("{date_of(model.day)} {log_words(event)}\n") }
+  }
+
+  for evening in evenings + [model] {
+    books = logbook.replay_until(log, Permit { max_waste_kg, max_days }, date_of(evening.day))
+    evening.expect_matches(books)
+    evening.expect_words(books)
   }
 }
