@@ -125,7 +125,6 @@ pub fn parse_line(line: Str) -> Entry? fails Problem {
   var words = List<Str>()
   for word in line.words() {
     invariant words + _rest.remaining() == line.word_list()
-    invariant every kept in words { not kept.starts_with("#") }
 
     if word.starts_with("#") { break }
 

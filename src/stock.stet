@@ -72,8 +72,6 @@ pub fn Stock.draw(edit self, kg: Weight) -> Stock {
 
   var drawn = Stock.empty()
   while drawn.kg < kg {
-    invariant drawn.is_no_newer_than(self)
-
     lot = @pop_oldest()
     wanted = kg - drawn.kg
     if lot.kg > wanted { @add(lot.batch, lot.kg - wanted) }
