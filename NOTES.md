@@ -40,6 +40,7 @@ The spec is a short brief. Where it's silent, the program takes the reading give
 - Material that's moved takes its pile's status and its outstanding samples with it.
 - Adding anything that a sample didn't cover, even product, stops that sample from passing the pile.
   It can still fail it, even after crushing.
+- A pile is shown with "sample at the lab" only while a sample that covers all of it is out.
 - A fail cancels the pile's other samples at the lab, so only a later sample can pass it.
 - Product stays on sale while a further sample is at the lab. A fail doesn't undo earlier sales.
 - A pile exists from when something is tipped on it until it's empty, and then its name starts

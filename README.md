@@ -79,21 +79,49 @@ ages are counted to the latest date that the yard has been given.
 ## What's proved, and what's tested
 These are proved of the library, for every yard and event:
 - All that was delivered is in a pile, was sold or was disposed of. Each pile gains or loses just
-  the weight that an event says.
+  the weight that an event says, and its oldest batches leave first.
 - Moving, crushing and testing leave the weight and arrival date of every batch as they were. The
   waste in a batch only goes down by a pass or a disposal.
 - Product can be sold, and waste can't. Adding waste to a pile of product makes it waste, and it's
   only product again after a pass, or once it has been emptied and refilled with product.
+- A pile has the status of its worst part, and can't be sampled while it has uncrushed rubble in it.
 - A pass only counts for a pile if all of it was there to be sampled. A fail makes waste of every
-  pile that the sampled material has reached.
-- The gate allows just those loads that leave the yard within its weight limit.
-- The overdue list has all the waste that's older than the permit allows, and nothing else.
-- An event that's refused changes nothing.
+  pile that the sampled material has reached, and cancels those piles' other samples.
+- The gate allows just those loads that leave the yard within its weight limit, and its room is the
+  heaviest of them.
+- The overdue list has all the waste that's older than the permit allows, each part under its own
+  pile, and nothing else. The lists of batches, of what may be sold and of what needs sampling leave
+  nothing out either, and have nothing that doesn't belong.
+- An event is only refused for the reasons in NOTES.md, for coming out of order, or for naming a
+  sample or a weight that isn't there. One that's refused changes nothing.
 
-These are only tested: that the oldest batches leave first, that uncrushed rubble can't be sampled,
-that a fail cancels a pile's other samples, what needs sampling, reading the log, and the command's
-output. The library is compared with a model that follows each kilogram. Arithmetic is checked for
-overflow at run time.
+These are proved of a log, whenever it's accepted:
+- Each line is read as the event that it spells out, up to its first word that starts with `#`.
+- The yard has recorded each entry once and in order. With `--on`, it has those up to the end of
+  that day, and none from after it.
+
+These are proved of what the command prints, whenever it gets as far as an answer:
+- The answer is for the log that was read, the two limits and the day that was asked about.
+- The gate's answer is right word for word. Its figure is the room on the pile that was named, and
+  the command ends with 0 for yes and 1 for no.
+- The report and the gate both say OVERDUE just when some waste is, with its whole weight, however
+  full the yard is.
+- The report says OVER THE LIMIT just when the waste is more than the limit, and by how much. Its
+  other headlines are right, and its balance adds up.
+- The tables have a row for each pile, each part of a batch or each part that's overdue, with its
+  weight, its age, its status and whether a sample is at the lab.
+
+The proofs stop at these, which are only tested:
+- That a whole log is accepted just when all of its lines are good, even those after the `--on` day.
+  A single well-formed line is proved to be read if its names are in ASCII and it has no CR.
+- The refusal of control characters and of a lone CR, and the wording of every error.
+- The order of the batches and of the names in a list, and the tables' headings and layout.
+- Reading the options and the file, finding today's date, and `main`, which passes on the exit code
+  or turns a failure into 2 or 3.
+
+The library and the printed answers are also compared with a model that follows each kilogram.
+Overflow, indexes and the library's internal preconditions are checked at run time, and the proofs
+say nothing about a run that fails such a check.
 
 A log of a million entries takes about a second and 100 MB. An event takes longer the more batches
 it moves, and a result the more piles there are.
