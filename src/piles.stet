@@ -35,9 +35,16 @@ pub spec fn Piles.waste_kg_before(self, day: Int) -> Int {
 pub fn Piles.empty() -> Piles { Piles { by_name: Map() } }
 
 pub fn Piles.names(self) -> List<Text> {
-  claim is_permutation(result, @by_name.keys()) and result.is_sorted()
+  claim is_permutation(result, @by_name.keys()) and is_in_order(result)
 
   @by_name.keys().sorted()
+}
+
+// The order is strict, so no name comes twice.
+pub spec fn is_in_order(names: [Text]) -> Bool {
+  every later in 0..names.size {
+    every earlier in 0..later { names[earlier] < names[later] }
+  }
 }
 
 pub fn Piles.kg_in(self, name: Str) -> Int { @by_name.get(name)?.stock.kg else 0 }

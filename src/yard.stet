@@ -1,6 +1,6 @@
 // A yard's books. Record what happened, in order, and then ask about the result.
 import time { Date }
-import ./piles { Holding, Pile, Piles, bare_ground }
+import ./piles { Holding, Pile, Piles, bare_ground, is_in_order }
 import ./quality { Quality, Verdict, grade }
 import ./stock { Batch, Kg, Stock, Weight }
 
@@ -261,6 +261,7 @@ pub fn Yard.overdue(self) -> List<Holding> {
 // Names the piles that may be sold from, in order.
 pub fn Yard.for_sale(self) -> List<Text> {
   claim every name: Text { result.has(name) == @piles.is_product(name) }
+  claim is_in_order(result)
 
   @piles.names().filter(name => @piles.is_product(name))
 }
@@ -273,6 +274,8 @@ pub fn Yard.needs_sampling(self) -> List<Text> {
         and pile.quality.status == :untested
         and pile.quality.covered_by.size == 0)
   }
+
+  claim is_in_order(result)
 
   @piles.names().filter(name => @piles.by_name[name].quality.needs_sampling())
 }
