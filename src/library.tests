@@ -1,0 +1,34 @@
+// These tests import the library by its name, so they see only what another project would.
+import rubble { BadLine, Permit, Yard }
+import time { Date }
+
+const permit = Permit { max_waste_kg: 50_000, max_days: 90 }
+const day = Date { year: 2027, month: 1, day: 4 }
+
+test "another project can record events and ask about the yard" {
+  var books = Yard.new(permit)
+  books.record(day, :load("T1", "intake", 18_400))
+  books.record(day, :crush("intake", "type1", 12_000))
+  expect books.needs_sampling() == ["type1"]
+  expect books.record(day, :sell("type1", 1)) fails :still_waste("type1")
+
+  books.record(day, :sample("S1", "type1"))
+  books.record(day, :lab_result("S1", :passed))
+  expect books.for_sale() == ["type1"]
+  expect (books.gate_room(), books.gate_room("type1")) == (43_600, 31_600)
+
+  books.advance_to(Date { year: 2027, month: 4, day: 5 })
+  expect books.overdue().map(held => "{held.pile} {held.kg} {books.days_held(held.batch)}")
+    == ["intake 6400 91"]
+  expect books.piles.holdings().map(held => held.status) == [:rubble, :product]
+}
+
+test "another project can replay a log, and is told of a bad line" {
+  log = "2027-01-04 load T1 a 600\n2027-01-06 load T2 a 300\n"
+  expect rubble.replay(log, permit).delivered_kg == 900
+  expect rubble.replay_until(log, permit, day).delivered_kg == 600
+  expect rubble.replay("{log}2027-01-07 sell a 1", permit) fails BadLine {
+    number: 3,
+    problem: :refused(:still_waste("a")),
+  }
+}
