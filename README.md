@@ -53,12 +53,13 @@ anything but product to it makes all of it waste again. NOTES.md has the finer r
 questions that the spec leaves open.
 
 ## The library
-src/yard.stet takes events and answers questions, and src/logbook.stet replays a log's text. Neither
-reads a file or the clock. This is a whole program, for a file in src/:
+Add it to your project with `stet add DIR yards/rubble`, where DIR is this folder. A `Yard` takes
+events and answers questions, and `rubble.replay` and `rubble.replay_until` make one from a log's
+text. None of them reads a file or the clock. This is a whole program:
 
 ```stet
 import time { Date }
-import ./yard { Permit, Yard }
+import yards/rubble { Permit, Yard }
 
 fn main() {
   day = Date { year: 2027, month: 1, day: 4 }

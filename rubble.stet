@@ -1,0 +1,41 @@
+// The library, as another project sees it. A type's public methods come with it, and src/yard.stet
+// has the main ones.
+
+pub module
+
+import time { Date }
+import ./src/logbook
+import ./src/piles
+import ./src/quality
+import ./src/stock
+import ./src/yard
+
+pub type Yard = yard.Yard
+pub type Permit = yard.Permit
+pub type Days = yard.Days
+pub type Event = yard.Event
+pub type Refusal = yard.Refusal
+
+pub type Piles = piles.Piles
+pub type Pile = piles.Pile
+pub type Holding = piles.Holding
+pub type Quality = quality.Quality
+pub type Status = quality.Status
+pub type Verdict = quality.Verdict
+pub type Stock = stock.Stock
+pub type Batch = stock.Batch
+pub type Lot = stock.Lot
+pub type Kg = stock.Kg
+pub type Weight = stock.Weight
+
+pub type BadLine = logbook.BadLine
+pub type Problem = logbook.Problem
+pub type Keyword = logbook.Keyword
+
+// Returns the yard as it stood after the log's last entry.
+pub fn replay(log: Str, permit: Permit) -> Yard fails BadLine { logbook.replay(log, permit) }
+
+// Returns the yard as it stood at the end of `day`. Later entries are checked too.
+pub fn replay_until(log: Str, permit: Permit, day: Date) -> Yard fails BadLine {
+  logbook.replay_until(log, permit, day)
+}
