@@ -154,6 +154,14 @@ test "the gate's exit code allows for the product that a load would spoil" with 
   })
 }
 
+test "a stray space doesn't make the gate take a pile of product for a new pile" with scenarios {
+  pile = each("type1 ", " type1")
+  with_tool(() => {
+    expect run_command("gate yard.log 9000 '{pile}' {limits} --on 2026-12-20")
+      == refusal("PILE: has to be one visible word that doesn't begin with # (see --help)")
+  })
+}
+
 test "a reader that goes away ends the tool with 141" with scenarios {
   with_tool(() => {
     process = start_command("report yard.log {limits}")
