@@ -162,6 +162,32 @@ test "a stray space doesn't make the gate take a pile of product for a new pile"
   })
 }
 
+type NamePiece = product | waste | letter | accent | space | tab | no_break_space | hash
+type NamePieces = List<NamePiece> where it.size <= 3
+
+table spelling(piece: NamePiece) -> Str {
+  :product        => "bay2"
+  :waste          => "intake"
+  :letter         => "x"
+  :accent         => "ü"
+  :space          => " "
+  :tab            => "\t"
+  :no_break_space => "\u{a0}"
+  :hash           => "#"
+}
+
+test "the gate's answer comes true when the load is logged" (pieces: NamePieces) with scenarios {
+  pile = pieces.map(piece => spelling(piece)).join("")
+  entry = "2027-01-08 load T9 {pile} 900"
+  with_tool(() => {
+    answer = run_command("gate yard.log 900 '{pile}' {limits}")
+    after = run_command("report - {limits}", input: concat([example, entry]))
+    is_logged_as_typed = after.exit_code == 0 and pile.words().list() == [pile[..]]
+    is_over = after.stdout.contains("OVER THE LIMIT")
+    expect answer.exit_code == if not is_logged_as_typed { 2 } else if is_over { 1 } else { 0 }
+  })
+}
+
 test "a reader that goes away ends the tool with 141" with scenarios {
   with_tool(() => {
     process = start_command("report yard.log {limits}")
