@@ -110,9 +110,7 @@ pub fn parse_line(line: Str) -> Entry? fails Problem {
   }
 
   // A well-formed line is never refused, whatever its comment says.
-  spec is_plain = not line.has('\r') and every word in said {
-    every byte in word { '!' <= byte <= '~' }
-  }
+  spec is_plain = not line.has('\r') and are_ascii(said)
 
   claim if is_plain and said.size == 0 { succeeds }
   claim every entry: Entry {
@@ -121,6 +119,20 @@ pub fn parse_line(line: Str) -> Entry? fails Problem {
 
   // An editor may show a line break there, and a comment would then swallow the entries after it.
   if line.trim().has('\r') { fail :carriage_return }
+
+  words = read_words(line)
+  first = try words.first()
+  date = Date.parse(first) else fail :bad_date(first)
+  name = words.get(1) else fail :unknown_event
+  keyword = Keyword.from_name(name) else fail :unknown_event
+  Entry { date, event: parse_event(keyword, words[2..]) }
+}
+
+// Returns the words that come before any comment.
+fn read_words(line: Str) -> List<Str> fails Problem {
+  spec said = words_before_comment(line)
+  claim if succeeds { result == said }
+  claim if are_ascii(said) { succeeds }
 
   var words = List<Str>()
   for word in line.words() {
@@ -133,12 +145,13 @@ pub fn parse_line(line: Str) -> Entry? fails Problem {
     words.push(word)
   }
 
-  prove words == said
-  first = try words.first()
-  date = Date.parse(first) else fail :bad_date(first)
-  name = words.get(1) else fail :unknown_event
-  keyword = Keyword.from_name(name) else fail :unknown_event
-  Entry { date, event: parse_event(keyword, words[2..]) }
+  words
+}
+
+// Whether a line of the log could have this as one of its names.
+pub fn is_name(text: Str) -> Bool {
+  words = read_words(text) catch _ { return false }
+  words == [text]
 }
 
 fn parse_event(keyword: Keyword, operands: [Str]) -> Event fails Problem {
@@ -194,6 +207,12 @@ spec fn is_entry_by(line: [u8], day: Date) -> Bool {
 spec fn words_before_comment(line: [u8]) -> [[u8]] {
   words = line.word_list()
   words[..words.find_where(word => word.starts_with("#")) else words.size]
+}
+
+spec fn are_ascii(words: [[u8]]) -> Bool {
+  every word in words {
+    every byte in word { '!' <= byte <= '~' }
+  }
 }
 
 spec fn spells(words: [[u8]], date: Date, event: Event) -> Bool {

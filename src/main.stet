@@ -24,8 +24,12 @@ type Command =
   | gate(log: cli.FileOrDash, kg: Weight, pile: PileName?)
 
 // The gate's answer repeats this name, so a line break in it could put a "Yes" under a "No".
-type PileName = Text
+type Printable = Text
   where not it.chars.any(char => char.is_unsafe_to_print()), "can't have a control character in it"
+
+// The gate would take "bay " for a new pile, though the log would tip that load on bay.
+type PileName = Printable
+  where logbook.is_name(it), "has to be one visible word that doesn't begin with #"
 
 Options is cli.Cli {
   max_kg as "--max-kg KG", max_days as "--max-days DAYS", on as "--on DATE", command as "COMMAND"
