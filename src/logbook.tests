@@ -96,6 +96,12 @@ const awaiting_result = """
   2027-01-04 sample S3 b
   """
 
+test "an invisible character can't start a second pile that looks like the first" {
+  (char, code) = each(("\u{a0}", "00A0"), ("\u{200b}", "200B"), ("\u{feff}", "FEFF"))
+  expect complaint("{awaiting_result}\n2027-01-05 crush a b{char} 50\n2027-01-05 sell b 100")
+    == "line 8: there's an invisible character in it, U+{code}"
+}
+
 test "an entry of any kind counts from its own day, and not from the day before" {
   words = each(
     "load T2 a 1",
