@@ -1,3 +1,5 @@
+import unicode
+
 const permit = Permit { max_waste_kg: 1000, max_days: 10 }
 
 fn january(day: time.Day) -> Date { Date { year: 2027, month: 1, day } }
@@ -100,6 +102,44 @@ test "an invisible character can't start a second pile that looks like the first
   (char, code) = each(("\u{a0}", "00A0"), ("\u{200b}", "200B"), ("\u{feff}", "FEFF"))
   expect complaint("{awaiting_result}\n2027-01-05 crush a b{char} 50\n2027-01-05 sell b 100")
     == "line 8: there's an invisible character in it, U+{code}"
+}
+
+// Lists every character that has a Unicode property.
+fn chars_with(property: Str) -> List<Char> {
+  ranges = unicode.property_ranges(property) else panic("Unicode has that property")
+  var chars = List<Char>()
+  for range in ranges.chunks(2) {
+    for code in range[0]..=range[1] {
+      chars.push(Char.of(u32(code)) else panic("it's a character"))
+    }
+  }
+
+  chars
+}
+
+test "a line with a character that leaves no mark is refused, or means what it seems to" {
+  words = each(
+    "load _T1 a 1",
+    "load T1 a_ 1",
+    "crush _a b 1",
+    "move a b_ 1",
+    "sample S1_ a",
+    "result _S1 pass",
+    "sell a_ 1",
+    "dispose _a 1",
+  )
+
+  as_seen = parse_line("2027-01-04 {words.replace("_", "")}")
+  for char in chars_with("White_Space") + chars_with("Default_Ignorable_Code_Point") {
+    entry = parse_line("2027-01-04 {words.replace("_", "{char}")}") catch _ { continue }
+    expect entry == as_seen
+  }
+}
+
+test "a name can be in any script, and a comment can have invisible characters" {
+  name = each("Süd", "Su\u{308}d", "щебень", "砕石", "حصى", "गिट्टी", "0/32½")
+  expect parse_line("2027-01-04 sell {name} 1  # 18\u{a0}t\u{200b}")
+    == Entry { date: january(4), event: :sell(name, 1) }
 }
 
 test "an entry of any kind counts from its own day, and not from the day before" {
