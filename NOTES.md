@@ -45,7 +45,8 @@ The spec is a short brief. Where it's silent, the program takes the reading give
 - Product stays on sale while a further sample is at the lab. A fail doesn't undo earlier sales.
 - A pile exists from when something is tipped on it until it's empty, and then its name starts
   afresh. Names are compared exactly, so `Bay2` and `bay2` are two piles.
-- A name can't have a control character in it. The gate's PILE has to be a name that the log could
-  have, so it's refused if it's empty, has a space in it or begins with `#`.
+- A name can't have a control character in it, or an invisible one, such as a no-break space, a soft
+  hyphen or a zero-width joiner. The gate's PILE has to be a name that the log could have, so it's
+  also refused if it's empty, has a space in it or begins with `#`.
 - A ticket or a sample's name can be used only once, and a sample has one result.
 - A load is refused if the total ever delivered would pass 2^63 - 1 kg.

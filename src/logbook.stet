@@ -1,5 +1,6 @@
 // Reads a yard's log, which has one event on each line, and replays it.
 import time { Date }
+import unicode
 import ./quality { Verdict }
 import ./stock { Weight }
 import ./yard { Event, Permit, Refusal, Yard }
@@ -9,6 +10,7 @@ pub data Entry { date: Date, event: Event }
 pub type Problem =
   | carriage_return
   | control_character
+  | invisible_character(Char)
   | bad_date(Text)
   | bad_weight(Text)
   | bad_form(Keyword)
@@ -32,6 +34,8 @@ BadLine is Shown {
     reason = match @problem {
       :carriage_return => "lines have to end with LF or CR LF, and not with CR alone"
       :control_character => "there's a control character in it"
+      :invisible_character(char) =>
+        "there's an invisible character in it, U+{Int(char).hex(4).upper_ascii()}"
       :bad_date(word) => "{word} isn't a date such as 2027-01-31"
       :bad_weight(word) => "{word} isn't a weight in whole kilograms, such as 18400"
       :bad_form(keyword) => "expected DATE {keyword.name} {keyword.operands}"
@@ -140,8 +144,14 @@ fn read_words(line: Str) -> List<Str> fails Problem {
 
     if word.starts_with("#") { break }
 
-    // Names are printed, and these could hide or rewrite a part of the report.
-    if word.chars.any(char => char.is_unsafe_to_print()) { fail :control_character }
+    for char in word.chars {
+      // Names are printed, and these could hide or rewrite a part of the report.
+      if char.is_unsafe_to_print() { fail :control_character }
+
+      // With one of these, a pile or a ticket would look just like another.
+      if char.is_space() or unicode.is_default_ignorable(char) { fail :invisible_character(char) }
+    }
+
     words.push(word)
   }
 
