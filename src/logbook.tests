@@ -43,6 +43,12 @@ test "a comment can't swallow the entries of a log whose lines end with CR alone
   expect complaint("{first_line}\r\r\n2027-01-04 load T2 a 900\r") == "accepted"
 }
 
+test "a comment can't swallow the entry after a line separator or a vertical tab" {
+  line_break = each("\u{2028}", "\u{b}")
+  expect complaint("# January{line_break}2027-01-04 load T1 a 900\n")
+    == "line 1: lines have to end with LF or CR LF, and not with CR alone or any other line break"
+}
+
 test "a bad line is named, with its reason" {
   expect complaint("\n2027-02-29 sell a 1") == "line 2: 2027-02-29 isn't a date such as 2027-01-31"
   expect complaint("2027-01-04 sell a") == "line 1: expected DATE sell PILE KG"
