@@ -49,6 +49,24 @@ test "a comment can't swallow the entry after a line separator or a vertical tab
     == "line 1: lines have to end with LF or CR LF, and not with CR alone or any other line break"
 }
 
+// These are the characters that Unicode says must end a line, and CR LF.
+const line_breaks = ["\n", "\r\n", "\r", "\u{b}", "\u{c}", "\u{85}", "\u{2028}", "\u{2029}"]
+
+test "however its lines end, a log is refused or has all of its loads counted" {
+  first = each("", "# January", "2027-01-04 load T1 a 1", "2027-01-04 load T1 a 1  # first")
+  second = each("", "#", "2027-01-04 load T2 a 1  # second")
+  lines = [first, second, "2027-01-04 load T3 a 1"]
+  first_break = each(line_breaks)
+  second_break = each(line_breaks)
+
+  books = replay("{lines[0]}{first_break}{lines[1]}{second_break}{lines[2]}", permit) catch _ {
+    expect not (first_break.has('\n') and second_break.has('\n'))
+    return
+  }
+
+  expect books.delivered_kg == lines.count(line => line.contains("load"))
+}
+
 test "a bad line is named, with its reason" {
   expect complaint("\n2027-02-29 sell a 1") == "line 2: 2027-02-29 isn't a date such as 2027-01-31"
   expect complaint("2027-01-04 sell a") == "line 1: expected DATE sell PILE KG"
