@@ -32,7 +32,8 @@ The spec is a short brief. Where it's silent, the program takes the reading give
   `dispose`.
 - The first bad line stops the replay with no answer, even if it's after the `--on` day. Without
   `--on`, so does an entry that's dated after today.
-- A log's lines end with LF or CR LF. A CR in the middle of a line is refused, even in a comment.
+- A log's lines end with LF or CR LF. Any other line break in the middle of a line, such as a CR, a
+  form feed or U+2028, is refused, even in a comment.
 - Both limits are inclusive. With 90 days, waste is overdue on the 91st day after it arrived.
 - A pile has one status, which is that of its worst part: not crushed, failed, untested, product.
 - Whatever comes out of the crusher is untested, even if it was product. To crush a pile where it

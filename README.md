@@ -114,8 +114,9 @@ These are proved of what the command prints, whenever it gets as far as an answe
 
 The proofs stop at these, which are only tested:
 - That a whole log is accepted just when all of its lines are good, even those after the `--on` day.
-  A single well-formed line is proved to be read if its names are in ASCII and it has no CR.
-- The refusal of control characters and of a lone CR, and the wording of every error.
+  A single well-formed line is proved to be read if its names are in ASCII and it has no line break.
+- The refusal of control characters, invisible ones and stray line breaks, that the gate's PILE
+  means the same pile as it would in the log, and the wording of every error.
 - The order in which batches are listed, and the tables' headings and layout.
 - Reading the options and the file, finding today's date, and `main`, which passes on the exit code
   or turns a failure into 2 or 3.

@@ -8,7 +8,7 @@ import ./yard { Event, Permit, Refusal, Yard }
 pub data Entry { date: Date, event: Event }
 
 pub type Problem =
-  | carriage_return
+  | stray_line_break
   | control_character
   | invisible_character(Char)
   | bad_date(Text)
@@ -32,7 +32,8 @@ pub data BadLine { number: Int, problem: Problem }
 BadLine is Shown {
   fn text(self) -> Text {
     reason = match @problem {
-      :carriage_return => "lines have to end with LF or CR LF, and not with CR alone"
+      :stray_line_break =>
+        "lines have to end with LF or CR LF, and not with CR alone or any other line break"
       :control_character => "there's a control character in it"
       :invisible_character(char) =>
         "there's an invisible character in it, U+{Int(char).hex(4).upper_ascii()}"
@@ -114,7 +115,7 @@ pub fn parse_line(line: Str) -> Entry? fails Problem {
   }
 
   // A well-formed line is never refused, whatever its comment says.
-  spec is_plain = not line.has('\r') and are_ascii(said)
+  spec is_plain = is_unbroken(line) and are_ascii(said)
 
   claim if is_plain and said.size == 0 { succeeds }
   claim every entry: Entry {
@@ -122,7 +123,7 @@ pub fn parse_line(line: Str) -> Entry? fails Problem {
   }
 
   // An editor may show a line break there, and a comment would then swallow the entries after it.
-  if line.trim().has('\r') { fail :carriage_return }
+  if has_line_break(line.trim()) { fail :stray_line_break }
 
   words = read_words(line)
   first = try words.first()
@@ -130,6 +131,11 @@ pub fn parse_line(line: Str) -> Entry? fails Problem {
   name = words.get(1) else fail :unknown_event
   keyword = Keyword.from_name(name) else fail :unknown_event
   Entry { date, event: parse_event(keyword, words[2..]) }
+}
+
+// Looks for any of Unicode's line breaks but LF.
+fn has_line_break(text: Str) -> Bool {
+  ["\r", "\u{b}", "\u{c}", "\u{85}", "\u{2028}", "\u{2029}"].any(mark => text.contains(mark))
 }
 
 // Returns the words that come before any comment.
@@ -217,6 +223,11 @@ spec fn is_entry_by(line: [u8], day: Date) -> Bool {
 spec fn words_before_comment(line: [u8]) -> [[u8]] {
   words = line.word_list()
   words[..words.find_where(word => word.starts_with("#")) else words.size]
+}
+
+spec fn is_unbroken(line: [u8]) -> Bool {
+  every byte in line { not (0x0b <= byte <= 0x0d) }
+    and not (line.contains("\u{85}") or line.contains("\u{2028}") or line.contains("\u{2029}"))
 }
 
 spec fn are_ascii(words: [[u8]]) -> Bool {

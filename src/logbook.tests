@@ -39,7 +39,7 @@ test "a comment starts at any word that begins with #" {
 test "a comment can't swallow the entries of a log whose lines end with CR alone" {
   first_line = each("# January", "2027-01-04 load T1 a 1  # first")
   expect complaint("{first_line}\r2027-01-04 load T2 a 900\r")
-    == "line 1: lines have to end with LF or CR LF, and not with CR alone"
+    == "line 1: lines have to end with LF or CR LF, and not with CR alone or any other line break"
   expect complaint("{first_line}\r\r\n2027-01-04 load T2 a 900\r") == "accepted"
 }
 
