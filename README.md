@@ -80,7 +80,8 @@ ages are counted to the latest date that the yard has been given.
 ## What's proved, and what's tested
 These are proved of the library, for every yard and event:
 - All that was delivered is in a pile, was sold or was disposed of. Each pile gains or loses just
-  the weight that an event says, and its oldest batches leave first.
+  the weight that an event says, and its oldest batches leave first. A batch only leaves the pile
+  that an event draws from, and only joins the one that it tips on.
 - Moving, crushing and testing leave the weight and arrival date of every batch as they were. The
   waste in a batch only goes down by a pass or a disposal.
 - Product can be sold, and waste can't. Adding waste to a pile of product makes it waste, and it's

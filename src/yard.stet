@@ -155,6 +155,9 @@ pub fn Yard.record(edit self, date: Date, event: Event) fails Refusal {
     }
   }
 
+  // Old waste can't slip off the overdue list by changing places with a batch in another pile.
+  claim if succeeds { batches_stay_put(old @piles, event, @piles) } by { cases event }
+
   // Nothing leaves a pile while an older batch stays behind.
   claim if succeeds
       and event is :crush(source, _, _)
@@ -325,6 +328,17 @@ spec fn kg_drawn(event: Event, name: Text) -> Int {
     :crush(source, _, kg) | :move(source, _, kg) if source == name => kg
     :sell(source, kg) | :dispose(source, kg) if source == name => kg
     else => 0
+  }
+}
+
+// A batch only leaves the pile that's drawn from, and only joins the one that's tipped on.
+spec fn batches_stay_put(was: Piles, event: Event, now: Piles) -> Bool {
+  every name: Text {
+    every batch: Batch {
+      spec gain = now.kg_at(name, batch) - was.kg_at(name, batch)
+      (gain >= 0 or kg_drawn(event, name) > kg_tipped(event, name))
+        and (gain <= 0 or kg_tipped(event, name) > kg_drawn(event, name))
+    }
   }
 }
 
