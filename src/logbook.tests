@@ -190,6 +190,34 @@ test "a mistyped year doesn't hide the entries after it" {
   }
 }
 
+test "a bad line of any kind stops the replay, whichever day is asked about" {
+  bad_line = each(
+    "2027-01-32 sell b 1",
+    "2027-01-06 burn b 1",
+    "2027-01-06 sell b",
+    "2027-01-06 sell b 0",
+    "2027-01-06 sell b\u{1b} 1",
+    "2027-01-06 sell b\u{a0} 1",
+    "# a note\r2027-01-06 sell b 1",
+    "2027-01-04 sell b 1",
+    "2027-01-06 load T1 a 1",
+    "2027-01-06 load T2 a 9223372036854775807",
+    "2027-01-06 move d a 1",
+    "2027-01-06 crush a c 51",
+    "2027-01-06 sample S4 a",
+    "2027-01-06 sample S1 b",
+    "2027-01-06 result S4 pass",
+    "2027-01-06 result S1 fail",
+    "2027-01-06 sell c 1",
+  )
+
+  before = "{awaiting_result}\n2027-01-05 sell b 1\n"
+  after = "2027-01-07 sell b 1\n"
+  day = january(each(3..=8))
+  expect replay_until(before + after, permit, day) succeeds
+  expect replay_until("{before}{bad_line}\n{after}", permit, day) fails BadLine { number: 9, .. }
+}
+
 test "a damaged log is replayed or refused, and never panics" (position: u16, new_byte: u8?) {
   var log = concat([
     two_loads,
