@@ -33,9 +33,18 @@ pub type Problem = logbook.Problem
 pub type Keyword = logbook.Keyword
 
 // Returns the yard as it stood after the log's last entry.
-pub fn replay(log: Str, permit: Permit) -> Yard fails BadLine { logbook.replay(log, permit) }
+pub fn replay(log: Str, permit: Permit) -> Yard fails BadLine {
+  claim if succeeds {
+    result.permit == permit and logbook.has_replayed(result, log)
+  }
+
+  logbook.replay(log, permit)
+}
 
 // Returns the yard as it stood at the end of `day`. Later entries are checked too.
 pub fn replay_until(log: Str, permit: Permit, day: Date) -> Yard fails BadLine {
+  claim if succeeds { result.permit == permit and result.today == day }
+  claim if succeeds { logbook.has_replayed_until(result, log, day) }
+
   logbook.replay_until(log, permit, day)
 }
