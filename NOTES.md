@@ -7,13 +7,24 @@ The spec is a short brief. Where it's silent, the program takes the reading give
   spec only says that sales stop. Here the whole pile is waste again, since it can't be unmixed. Its
   batches are timed from their delivery, so old product can be overdue at once.
 - **Which batches leave when part of a pile is taken?** Here the oldest leave first. That's only
-  true on the ground if the yard works each pile from its oldest face.
+  true on the ground if the yard works each pile from its oldest face. If a bad load is tipped on
+  overdue waste and then sent away, the books lose the overdue waste and keep the new load. The
+  alternative is for `dispose` to name a ticket, or to take the newest first.
 - **Does overdue waste close the gate?** Here it doesn't. The gate goes by weight alone, and its
   answer warns of overdue waste.
 - **Can a pile with uncrushed rubble in it pass?** Here it can't be sampled until all of it has been
   crushed, even if it was a passed pile that one load was tipped on.
 - **May a pile that failed be sampled again without being reworked?** Here it may, but it isn't
   listed as needing a sample until it has been crushed again.
+- **May product be sold while a sample that could fail it is at the lab?** Here it may. Once
+  anything else has been added to the pile, the report no longer says "sample at the lab", though
+  that sample can still fail it. The alternatives are to show every such sample, or to hold sales
+  until it's back.
+- **Are names that look alike the same pile?** Here they aren't: `Bay2` and `bay2` are two piles,
+  and so are two spellings of `ü` that print the same. So a slip in a name starts a new pile, and
+  leaves the real one on sale. The alternative is to declare the piles, and refuse any other name.
+- **Should a breach that's over still be reported?** Here it isn't, unless `--on` names a day that
+  ended in breach. The alternative is to list each time that the yard went over a limit.
 
 ## Rules that must always hold
 1. No kilogram appears or vanishes. All that came in is in a pile, was sold or was sent away.
@@ -41,11 +52,10 @@ The spec is a short brief. Where it's silent, the program takes the reading give
 - Material that's moved takes its pile's status and its outstanding samples with it.
 - Adding anything that a sample didn't cover, even product, stops that sample from passing the pile.
   It can still fail it, even after crushing.
-- A pile is shown with "sample at the lab" only while a sample that covers all of it is out.
 - A fail cancels the pile's other samples at the lab, so only a later sample can pass it.
-- Product stays on sale while a further sample is at the lab. A fail doesn't undo earlier sales.
+- A fail doesn't undo earlier sales.
 - A pile exists from when something is tipped on it until it's empty, and then its name starts
-  afresh. Names are compared exactly, so `Bay2` and `bay2` are two piles.
+  afresh.
 - A name can't have a control character in it, or an invisible one, such as a no-break space, a soft
   hyphen or a zero-width joiner. The gate's PILE has to be a name that the log could have, so it's
   also refused if it's empty, has a space in it or begins with `#`.

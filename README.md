@@ -32,7 +32,8 @@ No: there's room for 950 kg on type1, where a load would turn 10,000 kg of produ
 | `gate LOG KG [PILE]` | Whether a load may come in, to be tipped on that pile |
 
 Without `--on`, the answer is for today in the local time zone. The exit code is 1 if the gate says
-no, 2 for a mistake in the options or the log, 3 if output was lost, and otherwise 0.
+no, 2 for a mistake in the options or the log, 3 if output was lost, 141 if it went to a pipe that
+was closed, and otherwise 0.
 
 ## The log
 Each line is a date and one event, in the order that they happened. Names are single words, weights
@@ -127,4 +128,5 @@ Overflow, indexes and the library's internal preconditions are checked at run ti
 say nothing about a run that fails such a check.
 
 A log of a million entries takes about a second and 100 MB. An event takes longer the more batches
-it moves, and a result the more piles there are.
+it moves, and the more samples of that material still have no result. A result takes longer the more
+piles there are.
