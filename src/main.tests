@@ -188,6 +188,51 @@ test "the gate's answer comes true when the load is logged" (pieces: NamePieces)
   })
 }
 
+test "sending a bad load back doesn't hide the overdue waste under it" with scenarios {
+  log = """
+    2026-10-01 load T1 intake 18000
+    2027-01-04 load T2 intake 18000
+    2027-01-04 dispose intake 18000 T2
+    """
+
+  stdout = """
+    Yard on 2027-01-04
+    Waste held:      18,000 kg of 60,000 kg
+    Gate can accept: 42,000 kg
+    May be sold:     nothing
+    Needs sampling:  nothing
+
+    Pile       Weight   Oldest  Status
+    intake  18,000 kg  95 days  waste, not crushed
+
+    OVERDUE: 18,000 kg of waste has been held for more than 90 days
+    Batch  Arrived         Age     Weight  Pile    Status
+    T1     2026-10-01  95 days  18,000 kg  intake  waste, not crushed
+
+    Delivered 36,000 kg = on site 18,000 kg + sold 0 kg + disposed of 18,000 kg
+
+    """
+
+  with_tool(() => {
+    expect run_command("report - {limits} --on 2027-01-04", input: log) == CommandResult { stdout }
+  })
+}
+
+test "a disposal can't take more of a ticket than lies in that pile" with scenarios {
+  log = """
+    2027-01-04 load T1 intake 10000
+    2027-01-05 load T2 intake 18000
+    2027-01-06 load T3 intake 9000
+    2027-01-06 move intake bay2 22000
+    2027-01-07 dispose intake 6001 T2
+    """
+
+  with_tool(() => {
+    expect run_command("report - {limits} --on 2027-01-07", input: log)
+      == refusal("line 5: pile intake holds 6,000 kg of ticket T2")
+  })
+}
+
 test "a reader that goes away ends the tool with 141" with scenarios {
   with_tool(() => {
     process = start_command("report yard.log {limits}")
