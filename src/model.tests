@@ -8,6 +8,7 @@ import ./yard { Event, Permit, Yard }
 
 const max_waste_kg = 12
 const max_days = 3
+const permit = Permit { max_waste_kg, max_days }
 const pile_names: [Str; 3] = ["a", "b", "c"]
 
 fn date_of(day: Int) -> Date {
@@ -160,7 +161,7 @@ fn Model.random_event(self, edit rng: random.Rng, step: Int) -> Event {
 
 test "the yard agrees with the model after every event" {
   var rng = random.new(each(0..100))
-  var books = Yard.new(Permit { max_waste_kg, max_days }), model = Model {}
+  var books = Yard.new(permit), model = Model {}
   for step in 0..150 {
     if rng.below(5) == 0 { model.day += 1 }
     date = date_of(model.day)
@@ -269,8 +270,48 @@ test "the answers from a whole log agree with the model at the end of each day" 
   }
 
   for evening in evenings + [model] {
-    books = logbook.replay_until(log, Permit { max_waste_kg, max_days }, date_of(evening.day))
+    books = logbook.replay_until(log, permit, date_of(evening.day))
     evening.expect_matches(books)
     evening.expect_words(books)
+  }
+}
+
+// The tests from here on only use the model to draw a log that can happen.
+
+fn random_entries(edit rng: random.Rng, steps: Int) -> List<(Date, Event)> {
+  var model = Model {}, entries = List<(Date, Event)>()
+  for step in 0..steps {
+    if rng.below(5) == 0 { model.day += 1 }
+    event = model.random_event(edit rng, step)
+    if model.apply(event) { entries.push((date_of(model.day), event)) }
+  }
+
+  entries
+}
+
+fn log_text(entries: [(Date, Event)]) -> Text {
+  entries.map(((date, event)) => "{date} {log_words(event)}\n").join("")
+}
+
+test "sending away a ticket's material takes just that, and leaves all else as it was" {
+  var rng = random.new(each(0..40))
+  log = log_text(random_entries(edit rng, 80))
+  was = logbook.replay(log, permit)
+  holdings = was.piles.holdings()
+  for at, sent in holdings {
+    for kg in [1, sent.kg, sent.kg + 1] {
+      longer = "{log}{was.today} dispose {sent.pile} {kg} {sent.batch.ticket}"
+      if kg > sent.kg {
+        expect logbook.replay(longer, permit) fails logbook.BadLine { problem: :refused(_), .. }
+        continue
+      }
+
+      var kept = copy holdings
+      if kg == sent.kg { _ = kept.remove(at) } else { kept[at].kg -= kg }
+      now = logbook.replay(longer, permit)
+      expect now.piles.holdings() == kept
+      expect now.piles.by_name.all((name, pile) => pile.quality == was.piles.by_name[name].quality)
+      expect (now.disposed_kg, now.sold_kg) == (was.disposed_kg + kg, was.sold_kg)
+    }
   }
 }
