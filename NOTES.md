@@ -6,10 +6,6 @@ The spec is a short brief. Where it's silent, the program takes the reading give
 - **When untested material joins a passed pile, does the passed part count as waste again?** The
   spec only says that sales stop. Here the whole pile is waste again, since it can't be unmixed. Its
   batches are timed from their delivery, so old product can be overdue at once.
-- **Which batches leave when part of a pile is taken?** Here the oldest leave first. That's only
-  true on the ground if the yard works each pile from its oldest face. If a bad load is tipped on
-  overdue waste and then sent away, the books lose the overdue waste and keep the new load. The
-  alternative is for `dispose` to name a ticket, or to take the newest first.
 - **Does overdue waste close the gate?** Here it doesn't. The gate goes by weight alone, and its
   answer warns of overdue waste.
 - **Can a pile with uncrushed rubble in it pass?** Here it can't be sampled until all of it has been
@@ -36,6 +32,7 @@ The spec is a short brief. Where it's silent, the program takes the reading give
 5. The gate never says yes to a load that would put the yard over its weight limit.
 6. Waste that has been held too long is always reported.
 7. A log entry that's refused changes nothing.
+8. Sending away one ticket's material never changes another batch's weight, age or place.
 
 ## Other rules
 - A load that broke the permit is still recorded, and the report shows how far over the yard is on
@@ -54,6 +51,8 @@ The spec is a short brief. Where it's silent, the program takes the reading give
   It can still fail it, even after crushing.
 - A fail cancels the pile's other samples at the lab, so only a later sample can pass it.
 - A fail doesn't undo earlier sales.
+- A disposal that names a ticket is refused if the pile holds less of that ticket, and the message
+  says how much it holds. That's 0 kg if the ticket or the pile is unknown.
 - A pile exists from when something is tipped on it until it's empty, and then its name starts
   afresh.
 - A name can't have a control character in it, or an invisible one, such as a no-break space, a soft

@@ -48,10 +48,16 @@ are whole kilograms, and a word that starts with `#` begins a comment.
 | `2027-01-08 result S1 pass` | The lab's result came back, as `pass` or `fail` |
 | `2027-01-09 sell type1 5000` | Product was sold |
 | `2027-01-09 dispose intake 650` | Something left the yard without being sold as product |
+| `2027-01-09 dispose intake 650 T1` | The same, but it was all from ticket T1's batch in that pile |
 
 A pile counts as waste until all of it has been crushed and a sample of it has passed. Adding
 anything but product to it makes all of it waste again. NOTES.md has the finer rules, and the
 questions that the spec leaves open.
+
+The oldest batches leave a pile first, unless a disposal names a ticket. **Name the ticket whenever
+you know which load left,** as when a bad one is sent back. Otherwise the books take off older waste
+that's still there, and may lose its OVERDUE warning. What stays keeps its status and its samples,
+so taking a bad load off a passed pile doesn't restore the pass.
 
 ## The library
 Add it to your project with `stet add DIR yards/rubble`, where DIR is this folder. A `Yard` takes
@@ -81,8 +87,10 @@ ages are counted to the latest date that the yard has been given.
 ## What's proved, and what's tested
 These are proved of the library, for every yard and event:
 - All that was delivered is in a pile, was sold or was disposed of. Each pile gains or loses just
-  the weight that an event says, and its oldest batches leave first. A batch only leaves the pile
-  that an event draws from, and only joins the one that it tips on.
+  the weight that an event says, and its oldest batches leave first unless a ticket is named. A
+  batch only leaves the pile that an event draws from, and only joins the one that it tips on.
+- A disposal that names a ticket is refused if the pile holds too little of it. It changes no other
+  batch's weight, age or place, nor the status or samples of what stays.
 - Moving, crushing and testing leave the weight and arrival date of every batch as they were. The
   waste in a batch only goes down by a pass or a disposal.
 - Product can be sold, and waste can't. Adding waste to a pile of product makes it waste, and it's

@@ -24,7 +24,7 @@ pub table Keyword | operands: Str {
   sample          | "SAMPLE PILE"
   result          | "SAMPLE pass|fail"
   sell            | "PILE KG"
-  dispose         | "PILE KG"
+  dispose         | "PILE KG [TICKET]"
 }
 
 pub data BadLine { number: Int, problem: Problem }
@@ -185,6 +185,7 @@ fn parse_event(keyword: Keyword, operands: [Str]) -> Event fails Problem {
     (:result, [sample, "fail"]) => :lab_result(sample, Verdict.failed)
     (:sell, [pile, kg]) => :sell(pile, parse_weight(kg))
     (:dispose, [pile, kg]) => :dispose(pile, parse_weight(kg))
+    (:dispose, [pile, kg, ticket]) => :dispose_ticket(pile, parse_weight(kg), ticket)
     else => fail :bad_form(keyword)
   }
 }
@@ -253,6 +254,10 @@ spec fn spells_event(verb: [u8], rest: [[u8]], event: Event) -> Bool {
     :lab_result(sample, :failed) => verb == "result" and rest == [sample, "fail"]
     :sell(pile, kg) => verb == "sell" and are_names_and_weight(rest, [pile], kg)
     :dispose(pile, kg) => verb == "dispose" and are_names_and_weight(rest, [pile], kg)
+    :dispose_ticket(pile, kg, ticket) => verb == "dispose"
+      and rest.size == 3
+      and are_names_and_weight(rest[..2], [pile], kg)
+      and rest[2] == ticket
   }
 }
 

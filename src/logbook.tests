@@ -19,6 +19,8 @@ test "each kind of line is read" {
     ("result S1 fail", Event.lab_result("S1", :failed)),
     ("sell  bay\t300  # to Ann", Event.sell("bay", 300)),
     ("dispose bay 1", Event.dispose("bay", 1)),
+    ("dispose bay 1 #T1", Event.dispose("bay", 1)),
+    ("dispose bay 1 T1", Event.dispose_ticket("bay", 1, "T1")),
   )
 
   expect parse_line("2027-01-04 {words}") == Entry { date: january(4), event }
@@ -71,6 +73,7 @@ test "a bad line is named, with its reason" {
   expect complaint("\n2027-02-29 sell a 1") == "line 2: 2027-02-29 isn't a date such as 2027-01-31"
   expect complaint("2027-01-04 sell a") == "line 1: expected DATE sell PILE KG"
   expect complaint("2027-01-04 sell a 18 400") == "line 1: expected DATE sell PILE KG"
+  expect complaint("2027-01-04 dispose a") == "line 1: expected DATE dispose PILE KG [TICKET]"
   expect complaint("2027-01-04 result S1 ok") == "line 1: expected DATE result SAMPLE pass|fail"
   expect complaint("2027-01-04 sell a\u{1b}[2J 1") == "line 1: there's a control character in it"
   expect complaint("2027-01-04 sell a 1") == "line 1: there's nothing in pile a"
@@ -88,6 +91,9 @@ test "a name that's reused, or a sample that can't be taken, is refused with the
     ("result S1 fail", "sample S1 already has a result"),
     ("result S4 pass", "sample S4 was never taken"),
     ("move a b 51", "pile a holds only 50 kg"),
+    ("dispose a 51 T1", "pile a holds 50 kg of ticket T1"),
+    ("dispose a 1 T2", "pile a holds 0 kg of ticket T2"),
+    ("dispose d 1 T1", "pile d holds 0 kg of ticket T1"),
   )
 
   expect complaint("{awaiting_result}\n2027-01-05 {words}") == "line 8: {reason}"
@@ -151,6 +157,7 @@ test "a line with a character that leaves no mark is refused, or means what it s
     "result _S1 pass",
     "sell a_ 1",
     "dispose _a 1",
+    "dispose a 1 T1_",
   )
 
   as_seen = parse_line("2027-01-04 {words.replace("_", "")}")
@@ -176,6 +183,7 @@ test "an entry of any kind counts from its own day, and not from the day before"
     "result S3 fail",
     "sell b 1",
     "dispose a 1",
+    "dispose a 1 T1",
   )
 
   log = "{awaiting_result}\n2027-01-05 {words}"
@@ -209,6 +217,7 @@ test "a bad line of any kind stops the replay, whichever day is asked about" {
     "2027-01-06 result S4 pass",
     "2027-01-06 result S1 fail",
     "2027-01-06 sell c 1",
+    "2027-01-06 dispose a 51 T1",
   )
 
   before = "{awaiting_result}\n2027-01-05 sell b 1\n"

@@ -77,6 +77,7 @@ fn Model.apply(edit self, event: Event) -> Bool {
       return false
     }
     :dispose(pile, kg) => if not @shift(pile, "gone", kg) { return false }
+    :dispose_ticket(pile, kg, ticket) => if not @shift(pile, "gone", kg, ticket) { return false }
   }
 
   @kilos.retain(kilo => kilo.pile != "gone")
@@ -84,11 +85,15 @@ fn Model.apply(edit self, event: Event) -> Bool {
   true
 }
 
-fn Model.shift(edit self, source: Str, target: Str, kg: Int) -> Bool {
-  if @kilos_in(source).size < kg { return false }
+fn Kilo.is_wanted(self, pile: Str, ticket: Str?) -> Bool {
+  @pile == pile and (ticket is none or ticket == "T{@load}")
+}
+
+fn Model.shift(edit self, source: Str, target: Str, kg: Int, ticket: Str? = none) -> Bool {
+  if @kilos.count(kilo => kilo.is_wanted(source, ticket)) < kg { return false }
   var left = kg
   for edit kilo in @kilos {
-    if left == 0 or kilo.pile != source { continue }
+    if left == 0 or not kilo.is_wanted(source, ticket) { continue }
     kilo.pile = target
     left -= 1
   }
@@ -145,7 +150,7 @@ fn Model.random_event(self, edit rng: random.Rng, step: Int) -> Event {
   source = pile_names[rng.below(3)]
   target = pile_names[rng.below(3)]
   kg = if rng.below(2) == 0 { max(@kilos_in(source).size, 1) } else { 1 + rng.below(4) }
-  match rng.below(12) {
+  match rng.below(13) {
     0 => :load("T{@loads + 1}", target, 1 + rng.below(8))
     1 | 2 => :crush(source, target, kg)
     3 | 4 => :move(source, target, kg)
@@ -155,7 +160,8 @@ fn Model.random_event(self, edit rng: random.Rng, step: Int) -> Event {
       if rng.below(4) == 0 { Verdict.failed } else { Verdict.passed },
     )
     10 => :sell(source, kg)
-    else => :dispose(source, min(kg, 2))
+    11 => :dispose(source, min(kg, 2))
+    else => :dispose_ticket(source, min(kg, 3), "T{@loads + 1 - rng.below(4)}")
   }
 }
 
@@ -185,6 +191,7 @@ fn log_words(event: Event) -> Text {
     :lab_result(sample, :failed) => "result {sample} fail"
     :sell(pile, kg) => "sell {pile} {kg}"
     :dispose(pile, kg) => "dispose {pile} {kg}"
+    :dispose_ticket(pile, kg, ticket) => "dispose {pile} {kg} {ticket}"
   }
 }
 

@@ -49,6 +49,12 @@ pub spec fn is_in_order(names: [Text]) -> Bool {
 
 pub fn Piles.kg_in(self, name: Str) -> Int { @by_name.get(name)?.stock.kg else 0 }
 
+pub fn Piles.kg_held(self, name: Str, batch: Batch) -> Int {
+  claim result == @kg_at(name, batch)
+
+  if @by_name.get(name) is some(pile) { pile.stock.kg_held(batch) } else { 0 }
+}
+
 pub fn Piles.is_product(self, name: Str) -> Bool { @by_name.get(name)?.quality.status == :product }
 
 pub fn Piles.waste_kg(self) -> Int {
@@ -182,6 +188,29 @@ pub fn Piles.draw(edit self, name: Str, kg: Weight) -> Pile {
   drawn = Pile { stock: pile.stock.draw(kg), quality: pile.quality }
   @by_name[name] = pile
   drawn
+}
+
+// Takes `kg` of one batch out of a pile. What's known about the rest stays as it was.
+pub fn Piles.remove(edit self, name: Str, batch: Batch, kg: Weight) {
+  proved require kg <= @kg_at(name, batch)
+  claim @total_kg() == (old self).total_kg() - kg
+  claim @kg_in(name) == (old self).kg_in(name) - kg
+  claim every other: Batch { @kg_of(other) <= (old self).kg_of(other) }
+  claim every other: Batch {
+    @kg_at(name, other) == (old self).kg_at(name, other) - if other == batch { kg } else { 0 }
+  }
+
+  claim every other: Text {
+    other == name or identical(@by_name.get(other), (old @by_name).get(other))
+  }
+
+  claim if @by_name.get(name) is some(left) {
+    (old @by_name).get(name) is some(whole) and identical(left.quality, whole.quality)
+  }
+
+  var pile = @by_name.swap_remove(name) else panic("a pile that has weight exists")
+  pile.stock.remove(batch, kg)
+  if pile.stock.kg > 0 { @by_name[name] = pile }
 }
 
 // Tips material on a pile, or starts a pile with it.

@@ -49,6 +49,12 @@ pub fn Stock.empty() -> Stock {
   Stock { weights: SortedMap.new(), kg: 0 }
 }
 
+pub fn Stock.kg_held(self, batch: Batch) -> Int {
+  claim result == @kg_of(batch)
+
+  @weights.get(batch) else 0
+}
+
 pub fn Stock.add(edit self, take batch: Batch, kg: Weight) {
   claim @kg == old @kg + kg
   claim every other: Batch {
@@ -58,6 +64,19 @@ pub fn Stock.add(edit self, take batch: Batch, kg: Weight) {
   held: Int = @weights.get(batch) else 0
   _ = @weights.put(batch, held + kg)
   @kg += kg
+}
+
+// Takes out `kg` of one batch, however new it is.
+pub fn Stock.remove(edit self, batch: Batch, kg: Weight) {
+  proved require kg <= @kg_of(batch)
+  claim @kg == old @kg - kg
+  claim every other: Batch {
+    @kg_of(other) == (old self).kg_of(other) - if other == batch { kg } else { 0 }
+  }
+
+  held = @weights.remove(batch) else panic("a batch that has weight is there")
+  @kg -= held
+  if held > kg { @add(batch, held - kg) }
 }
 
 // Takes out `kg`, oldest batches first.

@@ -17,6 +17,7 @@ pub type Event =
   | lab_result(sample: Text, verdict: Verdict)
   | sell(pile: Text, kg: Weight)
   | dispose(pile: Text, kg: Weight)  // It leaves the yard without being sold as product.
+  | dispose_ticket(pile: Text, kg: Weight, ticket: Text)  // That load leaves, and not the oldest.
 
 pub type Refusal =
   | out_of_order(latest: Date)
@@ -24,6 +25,7 @@ pub type Refusal =
   | total_too_large
   | no_such_pile(pile: Text)
   | not_enough(pile: Text, held: Int)
+  | not_enough_of_ticket(pile: Text, ticket: Text, held: Int)
   | not_crushed(pile: Text)
   | sample_reused(sample: Text)
   | no_such_sample(sample: Text)
@@ -38,6 +40,8 @@ Refusal is Shown {
       :total_too_large => "the total delivered is too large to count"
       :no_such_pile(pile) => "there's nothing in pile {pile}"
       :not_enough(pile, held) => "pile {pile} holds only {held.with_commas()} kg"
+      :not_enough_of_ticket(pile, ticket, held) =>
+        "pile {pile} holds {held.with_commas()} kg of ticket {ticket}"
       :not_crushed(pile) => "pile {pile} has uncrushed rubble in it, so it can't be sampled"
       :sample_reused(sample) => "sample {sample} has already been taken"
       :no_such_sample(sample) => "sample {sample} was never taken"
@@ -48,6 +52,9 @@ Refusal is Shown {
 }
 
 type SampleState = at_lab | reported
+
+// With its ticket, this identifies a batch.
+data Arrival { date: Date, number: Size }
 
 // Every event that a yard has recorded, in order. Only claims read it, and it isn't stored.
 type History { events: ProofOnly<List<(Date, Event)>> = proof_only([]) }
@@ -65,11 +72,20 @@ pub type Yard {
   pub readonly sold_kg: Kg = 0,
   pub readonly disposed_kg: Kg = 0,
   history: History = History {},
-  tickets: Set<Text> = Set(),
+  tickets: Map<Text, Arrival> = Map(),
   samples: Map<Text, SampleState> = Map(),
 }
   // No kilogram appears or vanishes.
   claim @delivered_kg == @piles.total_kg() + @sold_kg + @disposed_kg
+
+  // A ticket finds its batch, wherever that has gone.
+  claim every name: Text {
+    every batch: Batch {
+      if @piles.kg_at(name, batch) > 0 {
+        @tickets.get(batch.ticket) == Arrival { date: batch.arrived, number: batch.number }
+      }
+    }
+  }
 
 pub spec fn Yard.recorded(self) -> [(Date, Event)] { @history.events }
 
@@ -89,6 +105,25 @@ pub fn Yard.record(edit self, date: Date, event: Event) fails Refusal {
   // What's in a pile can always be crushed, moved or sent away.
   claim if event is :crush(source, _, kg) | :move(source, _, kg) | :dispose(source, kg) {
     succeeds == (date >= old @today and kg <= (old @piles).kg_in(source))
+  }
+
+  // A ticket's material can be sent away from a pile, up to the weight of it that lies there.
+  claim if event is :dispose_ticket(pile, kg, ticket) {
+    spec is_there = any batch: Batch {
+      batch.ticket == ticket and kg <= (old @piles).kg_at(pile, batch)
+    }
+
+    succeeds == (date >= old @today and is_there)
+  }
+
+  // That never changes another batch's weight, age or place, or the same batch in another pile.
+  claim if event is :dispose_ticket(pile, _, ticket) {
+    every name: Text {
+      every batch: Batch {
+        (name == pile and batch.ticket == ticket)
+          or @piles.kg_at(name, batch) == (old @piles).kg_at(name, batch)
+      }
+    }
   }
 
   // A load is recorded even if it breaks the permit, so the books never hide one.
@@ -131,7 +166,8 @@ pub fn Yard.record(edit self, date: Date, event: Event) fails Refusal {
   claim @delivered_kg
     == old @delivered_kg + if succeeds and event is :load(_, _, kg) { kg } else { 0 }
   claim @disposed_kg
-    == old @disposed_kg + if succeeds and event is :dispose(_, kg) { kg } else { 0 }
+    == old @disposed_kg
+      + if succeeds and event is :dispose(_, kg) | :dispose_ticket(_, kg, _) { kg } else { 0 }
 
   // Each pile gains or loses just what the event says.
   claim if succeeds {
@@ -149,7 +185,7 @@ pub fn Yard.record(edit self, date: Date, event: Event) fails Refusal {
       match event {
         :load(ticket, _, kg) =>
           gain == 0 or (gain == kg and batch.ticket == ticket and batch.arrived == date)
-        :sell(_, _) | :dispose(_, _) => gain <= 0
+        :sell(_, _) | :dispose(_, _) | :dispose_ticket(_, _, _) => gain <= 0
         else => gain == 0
       }
     }
@@ -158,7 +194,7 @@ pub fn Yard.record(edit self, date: Date, event: Event) fails Refusal {
   // Old waste can't slip off the overdue list by changing places with a batch in another pile.
   claim if succeeds { batches_stay_put(old @piles, event, @piles) } by { cases event }
 
-  // Nothing leaves a pile while an older batch stays behind.
+  // Unless a ticket is named, nothing leaves a pile while an older batch stays behind.
   claim if succeeds
       and event is :crush(source, _, _)
         | :move(source, _, _)
@@ -183,7 +219,8 @@ pub fn Yard.record(edit self, date: Date, event: Event) fails Refusal {
   claim if succeeds { samples_follow_material(old @piles, event, @piles) } by { cases event }
 
   // No shuffling can hide waste from the permit. It has to pass a test or be sent away.
-  claim if succeeds and event is not :lab_result(_, :passed) | :dispose(_, _) {
+  claim if succeeds
+      and event is not :lab_result(_, :passed) | :dispose(_, _) | :dispose_ticket(_, _, _) {
     every batch: Batch { @piles.waste_kg_of(batch) >= (old @piles).waste_kg_of(batch) }
   }
 
@@ -218,6 +255,14 @@ pub fn Yard.record(edit self, date: Date, event: Event) fails Refusal {
     :dispose(pile, kg) => {
       @check_holds(pile, kg)
       _ = @piles.draw(pile, kg)
+      @disposed_kg += kg
+    }
+    :dispose_ticket(pile, kg, ticket) => {
+      arrival = @tickets.get(ticket) else fail :not_enough_of_ticket(pile, ticket, 0)
+      batch = Batch { arrived: arrival.date, number: arrival.number, ticket }
+      held = @piles.kg_held(pile, batch)
+      if held < kg { fail :not_enough_of_ticket(pile, ticket, held) }
+      @piles.remove(pile, batch, kg)
       @disposed_kg += kg
     }
   }
@@ -327,6 +372,7 @@ spec fn kg_drawn(event: Event, name: Text) -> Int {
   match event {
     :crush(source, _, kg) | :move(source, _, kg) if source == name => kg
     :sell(source, kg) | :dispose(source, kg) if source == name => kg
+    :dispose_ticket(source, kg, _) if source == name => kg
     else => 0
   }
 }
@@ -424,10 +470,11 @@ fn Yard.receive(edit self, date: Date, ticket: Str, pile: Str, kg: Weight) fails
   // Every other weight is a part of this one, so none of them can overflow.
   @delivered_kg = @delivered_kg.checked_add(kg) else fail :total_too_large
 
+  number = @tickets.size
   var load = Stock.empty()
-  load.add(Batch { arrived: date, number: @tickets.size, ticket }, kg)
+  load.add(Batch { arrived: date, number, ticket }, kg)
   @piles.tip(pile, Pile { stock: load, quality: Quality.of_rubble() })
-  @tickets.add(ticket)
+  @tickets[ticket] = Arrival { date, number }
 }
 
 fn Yard.take_sample(edit self, sample: Str, name: Str) fails Refusal {

@@ -73,6 +73,19 @@ test "adding untested material to a passed pile blocks sales until it passes aga
   expect yard.sold_kg == 200
 }
 
+test "taking a bad load off a passed pile doesn't restore the pass, or lose its sample" {
+  var yard = yard_with_product()
+  yard.record(january(8), :sample("S2", "type1"))
+  yard.record(january(8), :move("intake", "type1", 100))
+  yard.record(january(8), :dispose_ticket("type1", 100, "T2"))
+  expect yard.describe("type1") == "rubble T1@4=600"
+  expect yard.describe("intake") == "rubble T2@5=300"
+
+  yard.record(january(8), :crush("type1", "type1", 600))
+  yard.record(january(9), :lab_result("S2", :failed))
+  expect yard.describe("type1") == "failed T1@4=600"
+}
+
 test "a pass follows the sampled material, but not into a pile that has anything else" {
   var yard = yard_with_rubble()
   yard.record(january(6), :crush("intake", "a", 600))

@@ -29,6 +29,15 @@ expect_line "Yes: there's room for 4,000,000,000 kg on a pile of waste or on bar
 ask batches log
 [ "$(grep -c ' intake ' out)" = 50000 ]
 
+# A million more: 500,000 loads lie in one pile, and half of each is sent back, newest first.
+awk 'BEGIN {
+  for (i = 0; i < 500000; i++) print "2025-01-01 load T" i " intake 20000"
+  for (i = 499999; i >= 0; i--) print "2025-06-01 dispose intake 10000 T" i
+}' > log
+
+ask report log
+expect_line 'Delivered 10,000,000,000 kg = on site 5,000,000,000 kg + sold 0 kg + disposed of 5,000,000,000 kg'
+
 # The heaviest total that can be counted.
 printf '2027-01-01 load A a 9223372036854775806\n2027-01-01 load B b 1\n2027-01-01 move b a 1\n' > log
 ask report log
