@@ -233,6 +233,69 @@ test "a disposal can't take more of a ticket than lies in that pile" with scenar
   })
 }
 
+test "the report still shows a sample after product is added to its pile" with scenarios {
+  log = """
+    2027-01-04 load T1 intake 20000
+    2027-01-04 crush intake type1 20000
+    2027-01-04 sample S1 type1
+    2027-01-05 result S1 pass
+    2027-01-05 move type1 bay2 8000
+    2027-01-06 sample S2 type1
+    2027-01-06 move bay2 type1 1000
+    """
+
+  stdout = """
+    Yard on 2027-01-06
+    Waste held:      0 kg of 60,000 kg
+    Gate can accept: 60,000 kg
+    May be sold:     bay2 (7,000 kg), type1 (13,000 kg)
+    Needs sampling:  nothing
+
+    Pile      Weight  Oldest  Status
+    bay2    7,000 kg  2 days  product
+    type1  13,000 kg  2 days  product, sample at the lab can only fail it
+
+    Delivered 20,000 kg = on site 20,000 kg + sold 0 kg + disposed of 0 kg
+
+    """
+
+  with_tool(() => {
+    expect run_command("report - {limits} --on 2027-01-06", input: log) == CommandResult { stdout }
+  })
+}
+
+test "each batch says what a sample could do to its pile, after disposals too" with scenarios {
+  log = """
+    2027-01-04 load T1 intake 20000
+    2027-01-04 crush intake type1 20000
+    2027-01-04 sample S1 type1
+    2027-01-05 result S1 pass
+    2027-01-06 sample S2 type1
+    2027-01-06 move type1 bay2 5000
+    2027-01-06 move type1 bay3 3000
+    2027-01-07 load T2 type1 9000
+    2027-01-07 dispose type1 9000 T2
+    2027-01-08 load T3 intake 7000
+    2027-01-08 crush intake bay3 4000
+    2027-01-08 dispose bay3 500 T3
+    2027-01-08 dispose bay3 1000
+    """
+
+  stdout = """
+    Batch  Arrived        Age     Weight  Pile    Status
+    T1     2027-01-04  4 days   5,000 kg  bay2    product, sample at the lab
+    T1     2027-01-04  4 days   2,000 kg  bay3    waste, untested, sample at the lab can only fail it
+    T1     2027-01-04  4 days  12,000 kg  type1   waste, not crushed, sample at the lab can only fail it
+    T3     2027-01-08  0 days   3,500 kg  bay3    waste, untested, sample at the lab can only fail it
+    T3     2027-01-08  0 days   3,000 kg  intake  waste, not crushed
+
+    """
+
+  with_tool(() => {
+    expect run_command("batches - {limits} --on 2027-01-08", input: log) == CommandResult { stdout }
+  })
+}
+
 test "a reader that goes away ends the tool with 141" with scenarios {
   with_tool(() => {
     process = start_command("report yard.log {limits}")
