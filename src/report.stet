@@ -2,7 +2,7 @@
 import time
 import unicode { Align, format_table }
 import ./piles { Holding }
-import ./quality { Quality }
+import ./quality { Quality, Verdict }
 import ./stock { Batch, Weight }
 import ./yard { Yard }
 
@@ -140,6 +140,16 @@ fn describe(known: Quality) -> Text {
   }
 
   if known.is_awaiting_result() { "{status}, sample at the lab" } else { status }
+}
+
+// No result ever changes the status of a pile that showed no sample at the lab. A pass only changes
+// one that said plainly that a sample is there.
+pub proof fn no_result_is_a_surprise(books: Yard, name: Text, sample: Text, verdict: Verdict) {
+  claim if books.piles.by_name.get(name) is some(pile)
+      and books.piles.grade_after_result(name, sample, verdict) != books.piles.grade_of(name) {
+    describe(pile.quality).contains(", sample at the lab")
+      and (verdict == :failed or describe(pile.quality).ends_with(", sample at the lab"))
+  }
 }
 
 fn list_or_nothing(items: [Text]) -> Text {
