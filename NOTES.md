@@ -12,10 +12,6 @@ The spec is a short brief. Where it's silent, the program takes the reading give
   crushed, even if it was a passed pile that one load was tipped on.
 - **May a pile that failed be sampled again without being reworked?** Here it may, but it isn't
   listed as needing a sample until it has been crushed again.
-- **May product be sold while a sample that could fail it is at the lab?** Here it may. Once
-  anything else has been added to the pile, the report no longer says "sample at the lab", though
-  that sample can still fail it. The alternatives are to show every such sample, or to hold sales
-  until it's back.
 - **Are names that look alike the same pile?** Here they aren't: `Bay2` and `bay2` are two piles,
   and so are two spellings of `ü` that print the same. So a slip in a name starts a new pile, and
   leaves the real one on sale. The alternative is to declare the piles, and refuse any other name.
@@ -33,6 +29,7 @@ The spec is a short brief. Where it's silent, the program takes the reading give
 6. Waste that has been held too long is always reported.
 7. A log entry that's refused changes nothing.
 8. Sending away one ticket's material never changes another batch's weight, age or place.
+9. No result ever changes the status of a pile that showed no sample at the lab.
 
 ## Other rules
 - A load that broke the permit is still recorded, and the report shows how far over the yard is on
@@ -49,7 +46,9 @@ The spec is a short brief. Where it's silent, the program takes the reading give
 - Material that's moved takes its pile's status and its outstanding samples with it.
 - Adding anything that a sample didn't cover, even product, stops that sample from passing the pile.
   It can still fail it, even after crushing.
-- A fail cancels the pile's other samples at the lab, so only a later sample can pass it.
+- After a fail, the pile's other samples at the lab can only fail it, so it takes a later sample to
+  pass it.
+- Product stays on sale while a sample is at the lab.
 - A fail doesn't undo earlier sales.
 - A disposal that names a ticket is refused if the pile holds less of that ticket, and the message
   says how much it holds. That's 0 kg if the ticket or the pile is unknown.

@@ -35,6 +35,10 @@ Without `--on`, the answer is for today in the local time zone. The exit code is
 no, 2 for a mistake in the options or the log, 3 if output was lost, 141 if it went to a pipe that
 was closed, and otherwise 0.
 
+In every table, a status ends with `, sample at the lab` if a sample there could pass the pile. If
+none could, but one was taken from material that has reached the pile, it ends with
+`, sample at the lab can only fail it`.
+
 ## The log
 Each line is a date and one event, in the order that they happened. Names are single words, weights
 are whole kilograms, and a word that starts with `#` begins a comment.
@@ -120,7 +124,8 @@ These are proved of what the command prints, whenever it gets as far as an answe
 - The report says OVER THE LIMIT just when the waste is more than the limit, and by how much. Its
   other headlines are right, and its balance adds up.
 - The tables have a row for each pile, each part of a batch or each part that's overdue, with its
-  weight, its age, its status and whether a sample is at the lab.
+  weight, its age, its status and what a sample at the lab could do to it. No result changes the
+  status of a pile that showed no sample at the lab.
 
 The proofs stop at these, which are only tested:
 - That a whole log is accepted just when all of its lines are good, even those after the `--on` day.

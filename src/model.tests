@@ -207,7 +207,15 @@ fn Model.wording(self, kilo: Kilo) -> Text {
     other => "waste, {other}"
   }
 
-  if kilo.can_pass_by.is_empty() { status } else { "{status}, sample at the lab" }
+  pile = @kilos_in(kilo.pile)
+  reached = @at_lab.filter(sample => pile.any(other => other.can_fail_by.has(sample)))
+  if reached.is_empty() { return status }
+  could_pass = reached.any(sample => pile.all(other => other.can_pass_by.has(sample)))
+  if could_pass {
+    "{status}, sample at the lab"
+  } else {
+    "{status}, sample at the lab can only fail it"
+  }
 }
 
 fn Model.batch_lines(self, kilos: [Kilo]) -> List<Text> {

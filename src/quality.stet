@@ -109,4 +109,7 @@ pub fn Quality.apply_result(edit self, sample: Str, verdict: Verdict) {
 
 pub fn Quality.is_awaiting_result(self) -> Bool { not @covered_by.is_empty() }
 
+// Whether a result that's still to come could fail the pile, even if none could pass it.
+pub fn Quality.could_fail(self) -> Bool { not @touched_by.is_empty() }
+
 pub fn Quality.needs_sampling(self) -> Bool { @status == :untested and not @is_awaiting_result() }

@@ -139,7 +139,9 @@ fn describe(known: Quality) -> Text {
     :product => "product"
   }
 
-  if known.is_awaiting_result() { "{status}, sample at the lab" } else { status }
+  if known.is_awaiting_result() { return "{status}, sample at the lab" }
+  if known.could_fail() { return "{status}, sample at the lab can only fail it" }
+  status
 }
 
 // No result ever changes the status of a pile that showed no sample at the lab. A pass only changes
@@ -237,7 +239,12 @@ spec fn age_words(books: Yard, batch: Batch) -> [u8] {
 }
 
 spec fn status_words(known: Quality) -> [u8] {
-  lab = if known.covered_by.size > 0 { ", sample at the lab" } else { "" }
+  lab = match (known.covered_by.size, known.touched_by.size) {
+    (0, 0) => ""
+    (0, _) => ", sample at the lab can only fail it"
+    else => ", sample at the lab"
+  }
+
   match known.status {
     :rubble => "waste, not crushed" + lab
     :untested => "waste, untested" + lab

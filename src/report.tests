@@ -67,3 +67,43 @@ test "a pile of any status says when it has a sample at the lab, in both tables"
   expect summary(books).lines()[8] == "type1   200 kg  5 days  {status}{note}"
   expect batches(books).lines()[2] == "T1     2027-01-04  5 days  200 kg  type1   {status}{note}"
 }
+
+test "a pile of any status says when a sample can only fail it, in every table" {
+  (status, entry) = each(
+    ("product", "move spare type1 50"),
+    ("waste, failed", "result S3 fail"),
+    ("waste, untested", "crush type1 type1 150"),
+    ("waste, not crushed", "move intake type1 1"),
+  )
+
+  entries = """
+    2027-01-08 move type1 spare 50
+    2027-01-08 sample S2 type1
+    2027-01-08 sample S3 type1
+    2027-01-09 {entry}
+    """
+
+  books = yard_on(15, 1000, entries)
+  rows = (summary(books) + batches(books)).lines().filter(line => line.contains("type1  "))
+  expect rows.size == if status == "product" { 2 } else { 3 }  // Product is never overdue.
+  expect rows.all(row => row.ends_with("  {status}, sample at the lab can only fail it"))
+}
+
+test "a sample that could pass a pile is shown ahead of one that can't, until its result comes" {
+  entries = """
+    2027-01-08 sample S2 type1
+    2027-01-08 crush intake type1 100
+    2027-01-09 sample S3 type1
+    2027-01-10 result S3 pass
+    2027-01-11 result S2 pass
+    """
+
+  (day, status) = each(
+    (8, "waste, untested, sample at the lab can only fail it"),
+    (9, "waste, untested, sample at the lab"),
+    (10, "product, sample at the lab can only fail it"),
+    (11, "product"),
+  )
+
+  expect summary(yard_on(day, 1000, entries)).lines()[8].ends_with(" days  {status}")
+}
