@@ -296,6 +296,75 @@ test "each batch says what a sample could do to its pile, after disposals too" w
   })
 }
 
+test "a slip in a declared pile's name doesn't leave that pile on sale" with scenarios {
+  log = """
+    2027-01-04 pile intake
+    2027-01-04 pile type1
+    2027-01-04 load T1 intake 20000
+    2027-01-04 crush intake type1 12000
+    2027-01-04 sample S1 type1
+    2027-01-05 result S1 pass
+    2027-01-06 crush intake Type1 8000
+    2027-01-06 sell type1 5000
+    """
+
+  with_tool(() => {
+    expect run_command("report - {limits} --on 2027-01-06", input: log)
+      == refusal("line 7: pile Type1 hasn't been declared")
+  })
+}
+
+test "a declaration outlasts its pile, and an older pile can still be drawn from" with scenarios {
+  log = """
+    2027-01-04 load T1 old 20000
+    2027-01-05 pile type1
+    2027-01-05 pile spare
+    2027-01-05 pile spare
+    2027-01-05 crush old type1 6000
+    2027-01-05 dispose type1 6000 T1
+    2027-01-06 crush old type1 9000
+    2027-01-06 sample S1 type1
+    2027-01-07 crush old type1 1000
+    """
+
+  stdout = """
+    Yard on 2027-01-07
+    Waste held:      14,000 kg of 60,000 kg
+    Gate can accept: 46,000 kg
+    May be sold:     nothing
+    Needs sampling:  type1
+
+    Pile      Weight  Oldest  Status
+    old     4,000 kg  3 days  waste, not crushed
+    type1  10,000 kg  3 days  waste, untested, sample at the lab can only fail it
+
+    Delivered 20,000 kg = on site 14,000 kg + sold 0 kg + disposed of 6,000 kg
+
+    """
+
+  with_tool(() => {
+    expect run_command("report - {limits} --on 2027-01-07", input: log) == CommandResult { stdout }
+  })
+}
+
+test "the gate goes by the piles that were declared by the end of the day" with scenarios {
+  log = """
+    2027-01-04 load T1 intake 20000
+    2027-01-05 pile intake
+    2027-01-06 pile bay2
+    """
+
+  yes = CommandResult { stdout: "Yes: there's room for 40,000 kg on a new pile called bay2\n" }
+  with_tool(() => {
+    expect run_command("gate - 9000 bay2 {limits} --on 2027-01-04", input: log) == yes
+    expect run_command("gate - 9000 bay2 {limits} --on 2027-01-05", input: log)
+      == refusal("pile bay2 hasn't been declared")
+    expect run_command("gate - 9000 bay2 {limits} --on 2027-01-06", input: log) == yes
+    expect run_command("gate - 9000 {limits} --on 2027-01-05", input: log).stdout
+      == "Yes: there's room for 40,000 kg on a pile of waste or on bare ground\n"
+  })
+}
+
 test "a reader that goes away ends the tool with 141" with scenarios {
   with_tool(() => {
     process = start_command("report yard.log {limits}")
