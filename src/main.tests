@@ -365,6 +365,26 @@ test "the gate goes by the piles that were declared by the end of the day" with 
   })
 }
 
+type SomePile = intake | bay2 | spare
+type SomePiles = List<SomePile> where it.size <= 3
+
+test "the gate refuses just the piles that the log would" (declared: SomePiles, pile: SomePile)
+    with scenarios {
+  log = concat([example, declared.map(name => "2027-01-08 pile {name.name}\n").join("")])
+  entry = "2027-01-08 load T9 {pile.name} 900"
+  with_tool(() => {
+    answer = run_command("gate - 900 {pile.name} {limits}", input: log)
+    after = run_command("report - {limits}", input: concat([log, entry]))
+    if declared.is_empty() or declared.has(pile) {
+      expect answer == run_command("gate yard.log 900 {pile.name} {limits}")
+      expect after.exit_code == 0
+    } else {
+      expect answer == refusal("pile {pile.name} hasn't been declared")
+      expect after.exit_code == 2
+    }
+  })
+}
+
 test "a reader that goes away ends the tool with 141" with scenarios {
   with_tool(() => {
     process = start_command("report yard.log {limits}")

@@ -330,3 +330,35 @@ test "sending away a ticket's material takes just that, and leaves all else as i
     }
   }
 }
+
+fn complaint(log: Str) -> Text {
+  _ = logbook.replay(log, permit) catch e { return "{e}" }
+  "accepted"
+}
+
+test "declaring piles refuses a tip on any other name, and changes nothing else" {
+  var rng = random.new(each(0..100))
+  entries = random_entries(edit rng, 60)
+  var log = "", declared = List<Text>()
+  for (date, event) in entries {
+    if rng.below(6) == 0 {
+      name = ["a", "b", "c", "A"][rng.below(4)]
+      declared.push(name)
+      log.add("{date} pile {name}\n")
+    }
+
+    line = "{date} {log_words(event)}\n"
+    if event is :load(_, target, _) | :crush(_, target, _) | :move(_, target, _)
+        and not (declared.is_empty() or declared.has(target)) {
+      expect complaint("{log}{line}{date} pile {target}")
+        == "line {log.lines().size + 1}: pile {target} hasn't been declared"
+      declared.push(target)
+      log.add("{date} pile {target}\n")
+    }
+
+    log.add(line)
+  }
+
+  expect report.summary(logbook.replay(log, permit))
+    == report.summary(logbook.replay(log_text(entries), permit))
+}
