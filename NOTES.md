@@ -12,9 +12,6 @@ The spec is a short brief. Where it's silent, the program takes the reading give
   crushed, even if it was a passed pile that one load was tipped on.
 - **May a pile that failed be sampled again without being reworked?** Here it may, but it isn't
   listed as needing a sample until it has been crushed again.
-- **Are names that look alike the same pile?** Here they aren't: `Bay2` and `bay2` are two piles,
-  and so are two spellings of `ü` that print the same. So a slip in a name starts a new pile, and
-  leaves the real one on sale. The alternative is to declare the piles, and refuse any other name.
 - **Should a breach that's over still be reported?** Here it isn't, unless `--on` names a day that
   ended in breach. The alternative is to list each time that the yard went over a limit.
 
@@ -30,6 +27,7 @@ The spec is a short brief. Where it's silent, the program takes the reading give
 7. A log entry that's refused changes nothing.
 8. Sending away one ticket's material never changes another batch's weight, age or place.
 9. No result ever changes the status of a pile that showed no sample at the lab.
+10. Once piles are declared, nothing is tipped on any other name.
 
 ## Other rules
 - A load that broke the permit is still recorded, and the report shows how far over the yard is on
@@ -54,6 +52,12 @@ The spec is a short brief. Where it's silent, the program takes the reading give
   says how much it holds. That's 0 kg if the ticket or the pile is unknown.
 - A pile exists from when something is tipped on it until it's empty, and then its name starts
   afresh.
+- Names that only look alike are different: `Bay2` and `bay2` are two piles, and so are two
+  spellings of `ü` that print the same.
+- A declaration lasts after its pile is emptied, and may be repeated. A declared pile with nothing
+  in it isn't listed, and the gate calls it new.
+- An older pile that was never declared can still be drawn from and sampled. It has to be declared
+  before it's crushed where it lies, since that tips on it.
 - A name can't have a control character in it, or an invisible one, such as a no-break space, a soft
   hyphen or a zero-width joiner. The gate's PILE has to be a name that the log could have, so it's
   also refused if it's empty, has a space in it or begins with `#`.

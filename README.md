@@ -53,6 +53,7 @@ are whole kilograms, and a word that starts with `#` begins a comment.
 | `2027-01-09 sell type1 5000` | Product was sold |
 | `2027-01-09 dispose intake 650` | Something left the yard without being sold as product |
 | `2027-01-09 dispose intake 650 T1` | The same, but it was all from ticket T1's batch in that pile |
+| `2027-01-09 pile bay2` | The yard declared that it has a pile called `bay2` |
 
 A pile counts as waste until all of it has been crushed and a sample of it has passed. Adding
 anything but product to it makes all of it waste again. NOTES.md has the finer rules, and the
@@ -62,6 +63,12 @@ The oldest batches leave a pile first, unless a disposal names a ticket. **Name 
 you know which load left,** as when a bad one is sent back. Otherwise the books take off older waste
 that's still there, and may lose its OVERDUE warning. What stays keeps its status and its samples,
 so taking a bad load off a passed pile doesn't restore the pass.
+
+**Declare your piles.** From a log's first `pile` line on, a load, crush or move is refused unless
+the pile that it tips on was declared on an earlier line. If any pile was declared by the end of the
+day that's asked about, the gate refuses a PILE that wasn't, with exit code 2 and no answer. A log
+that declares nothing takes any name, so a slip such as `Type1` for `type1` starts a new pile, and
+can leave the real one on sale after it has been spoiled.
 
 ## The library
 Add it to your project with `stet add DIR yards/rubble`, where DIR is this folder. A `Yard` takes
@@ -86,7 +93,9 @@ fn main() {
 ```
 
 `record` fails with a `Refusal` that says why. Call `advance_to(date)` before `overdue()`, since
-ages are counted to the latest date that the yard has been given.
+ages are counted to the latest date that the yard has been given. `:dispose_ticket(pile, kg, ticket)`
+is a disposal that names its ticket, and `:declare(pile)` declares a pile. `may_tip_on(pile)` says
+whether a pile may be tipped on. Ask it beside `gate_room` or `may_accept`, which go by weight alone.
 
 ## What's proved, and what's tested
 These are proved of the library, for every yard and event:
@@ -102,6 +111,7 @@ These are proved of the library, for every yard and event:
 - A pile has the status of its worst part, and can't be sampled while it has uncrushed rubble in it.
 - A pass only counts for a pile if all of it was there to be sampled. A fail makes waste of every
   pile that the sampled material has reached, and cancels those piles' other samples.
+- Once piles are declared, nothing is tipped on any other name, and a declaration lasts.
 - The gate allows just those loads that leave the yard within its weight limit, and its room is the
   heaviest of them.
 - The overdue list has all the waste that's older than the permit allows, each part under its own
@@ -118,7 +128,7 @@ These are proved of a log, whenever it's accepted:
 These are proved of what the command prints, whenever it gets as far as an answer:
 - The answer is for the log that was read, the two limits and the day that was asked about.
 - The gate's answer is right word for word. Its figure is the room on the pile that was named, and
-  the command ends with 0 for yes and 1 for no.
+  the command ends with 0 for yes and 1 for no. It's never for a pile that can't be tipped on.
 - The report and the gate both say OVERDUE just when some waste is, with its whole weight, however
   full the yard is.
 - The report says OVER THE LIMIT just when the waste is more than the limit, and by how much. Its

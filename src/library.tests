@@ -23,6 +23,19 @@ test "another project can record events and ask about the yard" {
   expect books.piles.holdings().map(held => held.status) == [:rubble, :product]
 }
 
+test "another project can declare piles, and send a load back" {
+  var books = Yard.new(permit)
+  expect books.may_tip_on("Intake")
+  books.record(day, :declare("intake"))
+  expect books.may_tip_on("intake") and not books.may_tip_on("Intake")
+  expect books.record(day, :load("T1", "Intake", 600)) fails :not_declared("Intake")
+
+  books.record(day, :load("T1", "intake", 600))
+  books.record(day, :load("T2", "intake", 400))
+  books.record(day, :dispose_ticket("intake", 400, "T2"))
+  expect books.piles.holdings().map(held => "{held.batch.ticket} {held.kg}") == ["T1 600"]
+}
+
 test "another project can replay a log, and is told of a bad line" {
   log = "2027-01-04 load T1 a 600\n2027-01-06 load T2 a 300\n"
   expect rubble.replay(log, permit).delivered_kg == 900

@@ -25,6 +25,7 @@ pub table Keyword | operands: Str {
   result          | "SAMPLE pass|fail"
   sell            | "PILE KG"
   dispose         | "PILE KG [TICKET]"
+  pile            | "NAME"
 }
 
 pub data BadLine { number: Int, problem: Problem }
@@ -186,6 +187,7 @@ fn parse_event(keyword: Keyword, operands: [Str]) -> Event fails Problem {
     (:sell, [pile, kg]) => :sell(pile, parse_weight(kg))
     (:dispose, [pile, kg]) => :dispose(pile, parse_weight(kg))
     (:dispose, [pile, kg, ticket]) => :dispose_ticket(pile, parse_weight(kg), ticket)
+    (:pile, [name]) => :declare(name)
     else => fail :bad_form(keyword)
   }
 }
@@ -258,6 +260,7 @@ spec fn spells_event(verb: [u8], rest: [[u8]], event: Event) -> Bool {
       and rest.size == 3
       and are_names_and_weight(rest[..2], [pile], kg)
       and rest[2] == ticket
+    :declare(pile) => verb == "pile" and rest == [pile]
   }
 }
 

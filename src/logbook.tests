@@ -21,6 +21,7 @@ test "each kind of line is read" {
     ("dispose bay 1", Event.dispose("bay", 1)),
     ("dispose bay 1 #T1", Event.dispose("bay", 1)),
     ("dispose bay 1 T1", Event.dispose_ticket("bay", 1, "T1")),
+    ("pile bay", Event.declare("bay")),
   )
 
   expect parse_line("2027-01-04 {words}") == Entry { date: january(4), event }
@@ -74,11 +75,13 @@ test "a bad line is named, with its reason" {
   expect complaint("2027-01-04 sell a") == "line 1: expected DATE sell PILE KG"
   expect complaint("2027-01-04 sell a 18 400") == "line 1: expected DATE sell PILE KG"
   expect complaint("2027-01-04 dispose a") == "line 1: expected DATE dispose PILE KG [TICKET]"
+  expect complaint("2027-01-04 pile a b") == "line 1: expected DATE pile NAME"
   expect complaint("2027-01-04 result S1 ok") == "line 1: expected DATE result SAMPLE pass|fail"
   expect complaint("2027-01-04 sell a\u{1b}[2J 1") == "line 1: there's a control character in it"
   expect complaint("2027-01-04 sell a 1") == "line 1: there's nothing in pile a"
   expect complaint(each("2027-01-04", "2027-01-04 burn a 1"))
-    == "line 1: after the date, expected one of: load, crush, move, sample, result, sell, dispose"
+    == "line 1: after the date, expected one of: load, crush, move, sample, result, sell, dispose,"
+      + " pile"
 }
 
 test "a name that's reused, or a sample that can't be taken, is refused with the reason" {
@@ -158,6 +161,7 @@ test "a line with a character that leaves no mark is refused, or means what it s
     "sell a_ 1",
     "dispose _a 1",
     "dispose a 1 T1_",
+    "pile a_",
   )
 
   as_seen = parse_line("2027-01-04 {words.replace("_", "")}")
@@ -184,6 +188,7 @@ test "an entry of any kind counts from its own day, and not from the day before"
     "sell b 1",
     "dispose a 1",
     "dispose a 1 T1",
+    "pile a",
   )
 
   log = "{awaiting_result}\n2027-01-05 {words}"
@@ -225,6 +230,15 @@ test "a bad line of any kind stops the replay, whichever day is asked about" {
   day = january(each(3..=8))
   expect replay_until(before + after, permit, day) succeeds
   expect replay_until("{before}{bad_line}\n{after}", permit, day) fails BadLine { number: 9, .. }
+}
+
+test "a tip on an undeclared pile stops the replay, whichever day is asked about" {
+  words = each("load T2 b 1", "crush a b 1", "move a b 1", "crush b b 500", "move d b 1")
+  log = "{awaiting_result}\n2027-01-05 pile a\n2027-01-06 {words}\n2027-01-06 pile b"
+  expect replay_until(log, permit, january(each(3..=7))) fails BadLine {
+    number: 9,
+    problem: :refused(:not_declared("b")),
+  }
 }
 
 test "a damaged log is replayed or refused, and never panics" (position: u16, new_byte: u8?) {

@@ -7,7 +7,7 @@ import zone
 import ./logbook
 import ./report
 import ./stock { Kg, Weight }
-import ./yard { Days, Permit, Yard }
+import ./yard { Days, Permit, Refusal, Yard }
 
 // Replays a recycling yard's log, to say what counts as waste and whether a load may come in.
 data Options {
@@ -93,6 +93,7 @@ fn run(options: Options) -> u8 {
         :batches(_) => io.printed() == report.batches(books) and result == 0
         :gate(_, kg, pile) => io.printed() == report.gate(books, kg, pile)
           and result == if kg <= books.room_for(pile) { 0 } else { 1 }
+          and if pile is some(name) { books.may_tip_on(name) }
       }
     }
   }
@@ -102,6 +103,10 @@ fn run(options: Options) -> u8 {
     :batches(log) => print(report.batches(read_books(options, log)))
     :gate(log, kg, pile) => {
       books = read_books(options, log)
+      if pile is some(name) and not books.may_tip_on(name) {
+        fail Failure.bad_input("{Refusal.not_declared(name)}")
+      }
+
       print(report.gate(books, kg, pile))
       if not books.may_accept(kg, pile) { return 1 }
     }

@@ -27,19 +27,28 @@ data Kilo {
 }
 
 // `kilos` is in order of arrival.
-type Model { kilos: List<Kilo> = [], day: Int = 0, loads: Int = 0, at_lab: List<Text> = [] }
+type Model {
+  kilos: List<Kilo> = [],
+  day: Int = 0,
+  loads: Int = 0,
+  at_lab: List<Text> = [],
+  declared: List<Text> = [],
+}
 
 fn Model.kilos_in(self, pile: Str) -> List<Kilo> { @kilos.filter(kilo => kilo.pile == pile) }
+
+fn Model.is_closed(self, pile: Str) -> Bool { @declared.size > 0 and not @declared.has(pile) }
 
 // Returns whether the event can happen.
 fn Model.apply(edit self, event: Event) -> Bool {
   match event {
     :load(_, pile, kg) => {
+      if @is_closed(pile) { return false }
       @loads += 1
       @kilos.grow_by(kg, Kilo { load: @loads, arrived: @day, pile })
     }
     :crush(source, target, kg) => {
-      if not @shift(source, "crusher", kg) { return false }
+      if @is_closed(target) or not @shift(source, "crusher", kg) { return false }
       for edit kilo in @kilos {
         if kilo.pile != "crusher" { continue }
         kilo = Kilo {
@@ -52,7 +61,9 @@ fn Model.apply(edit self, event: Event) -> Bool {
         }
       }
     }
-    :move(source, target, kg) => if not @shift(source, target, kg) { return false }
+    :move(source, target, kg) => if @is_closed(target) or not @shift(source, target, kg) {
+      return false
+    }
     :sample(sample, pile) => {
       if not @kilos_in(pile).any(kilo => kilo.is_crushed) { return false }
       @at_lab.push(sample)
@@ -78,6 +89,7 @@ fn Model.apply(edit self, event: Event) -> Bool {
     }
     :dispose(pile, kg) => if not @shift(pile, "gone", kg) { return false }
     :dispose_ticket(pile, kg, ticket) => if not @shift(pile, "gone", kg, ticket) { return false }
+    :declare(pile) => @declared.push(pile)
   }
 
   @kilos.retain(kilo => kilo.pile != "gone")
@@ -137,6 +149,7 @@ fn Model.expect_matches(self, books: Yard) {
   expect books.gate_room("a")
     == max(max_waste_kg - kilos.count(kilo => kilo.pile == "a" or not kilo.has_passed), 0)
   expect books.overdue().sum(held => held.kg) == waste.count(kilo => @day - kilo.arrived > max_days)
+  expect pile_names.all(name => books.may_tip_on(name) != @is_closed(name))
   expect books.for_sale()
     == pile_names.filter(name => @status(name) == "product").map(name => "{name}")
   expect books.needs_sampling()
@@ -150,6 +163,10 @@ fn Model.random_event(self, edit rng: random.Rng, step: Int) -> Event {
   source = pile_names[rng.below(3)]
   target = pile_names[rng.below(3)]
   kg = if rng.below(2) == 0 { max(@kilos_in(source).size, 1) } else { 1 + rng.below(4) }
+
+  // The first declaration comes late and the rest soon after, so that most tips are allowed.
+  if rng.below(if @is_closed(target) { 3 } else { 80 }) == 0 { return :declare(target) }
+
   match rng.below(13) {
     0 => :load("T{@loads + 1}", target, 1 + rng.below(8))
     1 | 2 => :crush(source, target, kg)
@@ -192,6 +209,7 @@ fn log_words(event: Event) -> Text {
     :sell(pile, kg) => "sell {pile} {kg}"
     :dispose(pile, kg) => "dispose {pile} {kg}"
     :dispose_ticket(pile, kg, ticket) => "dispose {pile} {kg} {ticket}"
+    :declare(pile) => "pile {pile}"
   }
 }
 
@@ -293,12 +311,13 @@ test "the answers from a whole log agree with the model at the end of each day" 
 
 // The tests from here on only use the model to draw a log that can happen.
 
+// It declares no piles.
 fn random_entries(edit rng: random.Rng, steps: Int) -> List<(Date, Event)> {
   var model = Model {}, entries = List<(Date, Event)>()
   for step in 0..steps {
     if rng.below(5) == 0 { model.day += 1 }
     event = model.random_event(edit rng, step)
-    if model.apply(event) { entries.push((date_of(model.day), event)) }
+    if event is not :declare(_) and model.apply(event) { entries.push((date_of(model.day), event)) }
   }
 
   entries

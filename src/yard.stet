@@ -18,11 +18,13 @@ pub type Event =
   | sell(pile: Text, kg: Weight)
   | dispose(pile: Text, kg: Weight)  // It leaves the yard without being sold as product.
   | dispose_ticket(pile: Text, kg: Weight, ticket: Text)  // That load leaves, and not the oldest.
+  | declare(pile: Text)  // From the first of these on, only a declared pile can be tipped on.
 
 pub type Refusal =
   | out_of_order(latest: Date)
   | ticket_reused(ticket: Text)
   | total_too_large
+  | not_declared(pile: Text)
   | no_such_pile(pile: Text)
   | not_enough(pile: Text, held: Int)
   | not_enough_of_ticket(pile: Text, ticket: Text, held: Int)
@@ -38,6 +40,7 @@ Refusal is Shown {
       :out_of_order(latest) => "the log has already reached {latest}"
       :ticket_reused(ticket) => "ticket {ticket} has already been used"
       :total_too_large => "the total delivered is too large to count"
+      :not_declared(pile) => "pile {pile} hasn't been declared"
       :no_such_pile(pile) => "there's nothing in pile {pile}"
       :not_enough(pile, held) => "pile {pile} holds only {held.with_commas()} kg"
       :not_enough_of_ticket(pile, ticket, held) =>
@@ -74,6 +77,7 @@ pub type Yard {
   history: History = History {},
   tickets: Map<Text, Arrival> = Map(),
   samples: Map<Text, SampleState> = Map(),
+  declared: Set<Text> = Set(),
 }
   // No kilogram appears or vanishes.
   claim @delivered_kg == @piles.total_kg() + @sold_kg + @disposed_kg
@@ -102,9 +106,14 @@ pub fn Yard.record(edit self, date: Date, event: Event) fails Refusal {
 
   claim if succeeds { @recorded() == (old self).recorded() + [(date, event)] }
 
-  // What's in a pile can always be crushed, moved or sent away.
-  claim if event is :crush(source, _, kg) | :move(source, _, kg) | :dispose(source, kg) {
+  // What's in a pile can always be sent away, or crushed or moved to where tipping is allowed.
+  claim if event is :dispose(source, kg) {
     succeeds == (date >= old @today and kg <= (old @piles).kg_in(source))
+  }
+
+  claim if event is :crush(source, target, kg) | :move(source, target, kg) {
+    succeeds
+      == (date >= old @today and kg <= (old @piles).kg_in(source) and (old self).may_tip_on(target))
   }
 
   // A ticket's material can be sent away from a pile, up to the weight of it that lies there.
@@ -127,9 +136,10 @@ pub fn Yard.record(edit self, date: Date, event: Event) fails Refusal {
   }
 
   // A load is recorded even if it breaks the permit, so the books never hide one.
-  claim if event is :load(ticket, _, kg) {
+  claim if event is :load(ticket, pile, kg) {
     succeeds
       == (date >= old @today
+        and (old self).may_tip_on(pile)
         and not (old @tickets).has(ticket)
         and old @delivered_kg + kg <= Int.max_value())
   }
@@ -143,6 +153,22 @@ pub fn Yard.record(edit self, date: Date, event: Event) fails Refusal {
 
   claim if event is :lab_result(sample, _) {
     succeeds == (date >= old @today and (old @samples).get(sample) == :at_lab)
+  }
+
+  // A pile can always be declared, even again, and it stays declared.
+  claim if event is :declare(_) { succeeds == (date >= old @today) }
+  claim if succeeds {
+    every name: Text {
+      @declared.has(name)
+        == ((old @declared).has(name) or (event is :declare(pile) and pile == name))
+    }
+  }
+
+  // Once piles are declared, no other name gains anything.
+  claim if (old @declared).size > 0 {
+    every name: Text {
+      (old @declared).has(name) or @piles.kg_in(name) <= (old @piles).kg_in(name)
+    }
   }
 
   // No ticket or sample is forgotten, so its name can't be used again.
@@ -230,6 +256,9 @@ pub fn Yard.record(edit self, date: Date, event: Event) fails Refusal {
   }
 
   if date < @today { fail :out_of_order(@today) }
+  if event is :load(_, target, _) | :crush(_, target, _) | :move(_, target, _) {
+    if not @may_tip_on(target) { fail :not_declared(target) }
+  }
 
   match event {
     :load(ticket, pile, kg) => @receive(date, ticket, pile, kg)
@@ -265,6 +294,7 @@ pub fn Yard.record(edit self, date: Date, event: Event) fails Refusal {
       @piles.remove(pile, batch, kg)
       @disposed_kg += kg
     }
+    :declare(pile) => @declared.add(pile)
   }
 
   @today = date
@@ -326,6 +356,14 @@ pub fn Yard.needs_sampling(self) -> List<Text> {
   claim is_in_order(result)
 
   @piles.names().filter(name => @piles.by_name[name].quality.needs_sampling())
+}
+
+// Whether a load, a crush or a move may name this pile as its target. `gate_room` and `may_accept`
+// go by weight alone, so ask this too.
+pub fn Yard.may_tip_on(self, pile: Str) -> Bool {
+  claim if @declared.has(pile) { result } else { result == (@declared.size == 0) }
+
+  @declared.is_empty() or @declared.has(pile)
 }
 
 // Returns the heaviest load that may come in. Name the pile that it will be tipped on, since a load

@@ -30,7 +30,10 @@ ask batches log
 [ "$(grep -c ' intake ' out)" = 50000 ]
 
 # A million more: 500,000 loads lie in one pile, and half of each is sent back, newest first.
+# That pile is one of 1,000 that are declared.
 awk 'BEGIN {
+  print "2025-01-01 pile intake"
+  for (i = 1; i < 1000; i++) print "2025-01-01 pile bay" i
   for (i = 0; i < 500000; i++) print "2025-01-01 load T" i " intake 20000"
   for (i = 499999; i >= 0; i--) print "2025-06-01 dispose intake 10000 T" i
 }' > log
