@@ -1,19 +1,7 @@
 # Notes
 
 ## Open questions about the spec
-The spec is a short brief. Where it's silent, the program takes the reading given here.
-
-- **When untested material joins a passed pile, does the passed part count as waste again?** The
-  spec only says that sales stop. Here the whole pile is waste again, since it can't be unmixed. Its
-  batches are timed from their delivery, so old product can be overdue at once.
-- **Does overdue waste close the gate?** Here it doesn't. The gate goes by weight alone, and its
-  answer warns of overdue waste.
-- **Can a pile with uncrushed rubble in it pass?** Here it can't be sampled until all of it has been
-  crushed, even if it was a passed pile that one load was tipped on.
-- **May a pile that failed be sampled again without being reworked?** Here it may, but it isn't
-  listed as needing a sample until it has been crushed again.
-- **Should a breach that's over still be reported?** Here it isn't, unless `--on` names a day that
-  ended in breach. The alternative is to list each time that the yard went over a limit.
+None.
 
 ## Rules that must always hold
 1. No kilogram appears or vanishes. All that came in is in a pile, was sold or was sent away.
@@ -38,7 +26,15 @@ The spec is a short brief. Where it's silent, the program takes the reading give
 - A log's lines end with LF or CR LF. Any other line break in the middle of a line, such as a CR, a
   form feed or U+2028, is refused, even in a comment.
 - Both limits are inclusive. With 90 days, waste is overdue on the 91st day after it arrived.
+- Overdue waste doesn't close the gate, which only warns of it.
+- A report describes one day, without earlier breaches.
 - A pile has one status, which is that of its worst part: not crushed, failed, untested, product.
+- Passed material that's mixed with waste is waste again, since it can't be unmixed. Its batches are
+  timed from their delivery, so old product can be overdue at once.
+- A pile with uncrushed rubble in it can't be sampled, even if it was a passed pile that one load
+  was tipped on.
+- A pile that failed may be sampled again, but it isn't listed as needing a sample until it has been
+  crushed again.
 - Whatever comes out of the crusher is untested, even if it was product. To crush a pile where it
   lies, crush all of it onto itself in one line.
 - Material that's moved takes its pile's status and its outstanding samples with it.

@@ -56,8 +56,7 @@ are whole kilograms, and a word that starts with `#` begins a comment.
 | `2027-01-09 pile bay2` | The yard declared that it has a pile called `bay2` |
 
 A pile counts as waste until all of it has been crushed and a sample of it has passed. Adding
-anything but product to it makes all of it waste again. NOTES.md has the finer rules, and the
-questions that the spec leaves open.
+anything but product to it makes all of it waste again. NOTES.md has the finer rules.
 
 The oldest batches leave a pile first, unless a disposal names a ticket. **Name the ticket whenever
 you know which load left,** as when a bad one is sent back. Otherwise the books take off older waste
@@ -110,7 +109,7 @@ These are proved of the library, for every yard and event:
   only product again after a pass, or once it has been emptied and refilled with product.
 - A pile has the status of its worst part, and can't be sampled while it has uncrushed rubble in it.
 - A pass only counts for a pile if all of it was there to be sampled. A fail makes waste of every
-  pile that the sampled material has reached, and cancels those piles' other samples.
+  pile that the sampled material has reached, and their other samples can no longer pass them.
 - Once piles are declared, nothing is tipped on any other name, and a declaration lasts.
 - The gate allows just those loads that leave the yard within its weight limit, and its room is the
   heaviest of them.
@@ -141,7 +140,7 @@ The proofs stop at these, which are only tested:
 - That a whole log is accepted just when all of its lines are good, even those after the `--on` day.
   A single well-formed line is proved to be read if its names are in ASCII and it has no line break.
 - The refusal of control characters, invisible ones and stray line breaks, that the gate's PILE
-  means the same pile as it would in the log, and the wording of every error.
+  means the same pile as it would in the log, and the wording and figures of every error.
 - The order in which batches are listed, and the tables' headings and layout.
 - Reading the options and the file, finding today's date, and `main`, which passes on the exit code
   or turns a failure into 2 or 3.
