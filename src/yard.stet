@@ -201,6 +201,8 @@ pub fn Yard.record(edit self, date: Date, event: Event) fails Refusal {
       @piles.kg_in(name)
         == (old @piles).kg_in(name) + kg_tipped(event, name) - kg_drawn(event, name)
     }
+  } by {
+    cases event
   }
 
   // A batch includes its date, so no clock restarts. Only a load adds to a batch, which is dated
@@ -215,6 +217,8 @@ pub fn Yard.record(edit self, date: Date, event: Event) fails Refusal {
         else => gain == 0
       }
     }
+  } by {
+    cases event
   }
 
   // Old waste can't slip off the overdue list by changing places with a batch in another pile.
