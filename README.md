@@ -92,9 +92,11 @@ fn main() {
 ```
 
 `record` fails with a `Refusal` that says why. Call `advance_to(date)` before `overdue()`, since
-ages are counted to the latest date that the yard has been given. `:dispose_ticket(pile, kg, ticket)`
-is a disposal that names its ticket, and `:declare(pile)` declares a pile. `may_tip_on(pile)` says
-whether a pile may be tipped on. Ask it beside `gate_room` or `may_accept`, which go by weight alone.
+ages are counted to the latest date that the yard has been given.
+
+`:dispose_ticket(pile, kg, ticket)` is a disposal that names its ticket, and `:declare(pile)`
+declares a pile. `may_tip_on(pile)` says whether a pile may be tipped on. Ask it beside `gate_room`
+or `may_accept`, which go by weight alone.
 
 ## What's proved, and what's tested
 These are proved of the library, for every yard and event:
@@ -149,6 +151,6 @@ The library and the printed answers are also compared with a model that follows 
 Overflow, indexes and the library's internal preconditions are checked at run time, and the proofs
 say nothing about a run that fails such a check.
 
-A log of a million entries takes about a second and 100 MB. An event takes longer the more batches
-it moves, and the more samples of that material still have no result. A result takes longer the more
-piles there are.
+A log of a million entries takes about a second and 100 MB, or up to two seconds and 700 MB if
+they're all loads that are still on site. An event takes longer the more batches it moves, and the
+more samples of that material still have no result. A result takes longer the more piles there are.
