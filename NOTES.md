@@ -16,6 +16,10 @@ None.
 8. Sending away one ticket's material never changes another batch's weight, age or place.
 9. No result ever changes the status of a pile that showed no sample at the lab.
 10. Once piles are declared, nothing is tipped on any other name.
+11. A period lists a day under a kind of breach just when the permit was broken in that way at some
+    moment of it, however briefly.
+12. Each column of a period adds up from start to end, to the kilogram. The end agrees with that
+    day's report, and is the start of the period that follows.
 
 ## Other rules
 - A load that broke the permit is still recorded, and the report shows how far over the yard is on
@@ -27,7 +31,14 @@ None.
   form feed or U+2028, is refused, even in a comment.
 - Both limits are inclusive. With 90 days, waste is overdue on the 91st day after it arrived.
 - Overdue waste doesn't close the gate, which only warns of it.
-- A report describes one day, without earlier breaches.
+- A report describes the end of one day. Earlier breaches are only in a period.
+- A period's start is the yard before any entry of its first day. A breach that was already under
+  way then began at `start of day`, and its Worst leaves out the days before.
+- An entry is one moment, so material isn't judged or counted on its way between two piles.
+- When product becomes waste, Back to waste counts the whole pile that was spoiled, even if only
+  part of it was crushed where it lies.
+- Passed and Back to waste have no upper limit, since the same material can be counted many times.
+- If both FROM and the log are wrong, the message is about FROM.
 - A pile has one status, which is that of its worst part: not crushed, failed, untested, product.
 - Passed material that's mixed with waste is waste again, since it can't be unmixed. Its batches are
   timed from their delivery, so old product can be overdue at once.
