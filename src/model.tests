@@ -1,6 +1,7 @@
 // Compares the yard with a slow model that follows every kilogram by itself.
 import random
 import time { Date }
+import ./gauge { Gauge }
 import ./logbook
 import ./quality { Verdict }
 import ./report
@@ -134,6 +135,12 @@ fn Model.status(self, pile: Str) -> Text {
   if kilo.has_passed { "product" } else if kilo.has_failed { "failed" } else { "untested" }
 }
 
+fn Model.waste_kg(self) -> Int { @kilos.count(kilo => not kilo.has_passed) }
+
+fn Model.overdue_kg(self) -> Int {
+  @kilos.count(kilo => not kilo.has_passed and @day - kilo.arrived > max_days)
+}
+
 fn Model.expect_matches(self, books: Yard) {
   kilos = @kilos.sorted_by(kilo => (kilo.load, kilo.pile[..]))
   expect kilos.map(kilo => "T{kilo.load} {kilo.pile} {@status(kilo.pile)} {@day - kilo.arrived}")
@@ -195,6 +202,25 @@ test "the yard agrees with the model after every event" {
     expect was_recorded == model.apply(event)
     books.advance_to(date)
     model.expect_matches(books)
+  }
+}
+
+test "the running totals agree with the model after every event and every wait" {
+  var rng = random.new(each(0..100))
+  var meter = Gauge.new(permit), model = Model {}
+  meter.advance_to(date_of(0))
+  for step in 0..150 {
+    if rng.below(5) == 0 {
+      model.day += 1 + rng.below(3)
+    } else {
+      event = model.random_event(edit rng, step)
+      var was_recorded = true
+      meter.record(event) catch _ { was_recorded = false }
+      expect was_recorded == model.apply(event)
+    }
+
+    meter.advance_to(date_of(model.day))
+    expect (meter.waste_kg(), meter.overdue_kg()) == (model.waste_kg(), model.overdue_kg())
   }
 }
 

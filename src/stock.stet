@@ -55,6 +55,25 @@ pub fn Stock.kg_held(self, batch: Batch) -> Int {
   @weights.get(batch) else 0
 }
 
+// The weight that arrived on or after `start`, and before `end`.
+internal fn Stock.kg_between(self, start: Date, end: Date) -> Int {
+  var total = 0
+  for entry in @weights.iter().at_least(ahead_of(start)).less_than(ahead_of(end)) {
+    total += entry.value
+  }
+
+  total
+}
+
+// The first day, from `start` on, on which any of it arrived.
+internal fn Stock.next_arrival(self, start: Date) -> Date? {
+  var later = @weights.iter().at_least(ahead_of(start))
+  later.next()?.key.arrived
+}
+
+// No batch of that day comes before this one.
+fn ahead_of(day: Date) -> Batch { Batch { arrived: day, number: 0, ticket: "" } }
+
 pub fn Stock.add(edit self, take batch: Batch, kg: Weight) {
   claim @kg == old @kg + kg
   claim every other: Batch {

@@ -316,6 +316,8 @@ pub fn Yard.advance_to(edit self, date: Date) fails Refusal {
 
 pub fn Yard.days_held(self, batch: Batch) -> Int { time.days_between(batch.arrived, @today) }
 
+internal fn Yard.arrival_of(self, ticket: Str) -> Date? { @tickets.get(ticket)?.date }
+
 // Lists the waste that has been held for longer than the permit allows, oldest first.
 pub fn Yard.overdue(self) -> List<Holding> {
   claim every batch: Batch {
