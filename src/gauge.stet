@@ -2,6 +2,7 @@
 // after every entry, when adding up each batch or even each pile would take too long.
 import sorted { SortedMap }
 import time { Date }
+import ./movements { Split }
 import ./piles { Piles }
 import ./stock { Kg }
 import ./yard { Event, Permit, Refusal, Yard }
@@ -11,6 +12,11 @@ pub type Gauge { pub readonly books: Yard, shares: Shares = Shares {} }
 pub fn Gauge.new(permit: Permit) -> Gauge { Gauge { books: Yard.new(permit) } }
 
 pub fn Gauge.waste_kg(self) -> Int { @shares.waste_kg }
+
+pub fn Gauge.held(self) -> Split {
+  on_site = @books.delivered_kg - @books.sold_kg - @books.disposed_kg
+  Split { waste_kg: @waste_kg(), product_kg: on_site - @waste_kg() }
+}
 
 pub fn Gauge.overdue_kg(self) -> Int { @shares.overdue_kg }
 

@@ -1,6 +1,7 @@
 // Reads a yard's log, which has one event on each line, and replays it.
 import time { Date }
 import unicode
+import ./period { Account, Period }
 import ./quality { Verdict }
 import ./stock { Weight }
 import ./yard { Event, Permit, Refusal, Yard }
@@ -106,6 +107,24 @@ fn replay_entries(log: Str, permit: Permit, day: Date) -> Yard fails BadLine {
   }
 
   snapshot else books
+}
+
+// Accounts for the days from `first_day` to `last_day`. Later entries are checked too.
+pub fn replay_period(log: Str, permit: Permit, first_day: Date, last_day: Date) -> Period
+    fails BadLine {
+  require first_day <= last_day
+
+  var account = Account.new(permit, first_day, last_day)
+  for index, line in log.lines() {
+    number = index + 1
+    parsed = parse_line(line) catch problem { fail BadLine { number, problem } }
+    entry = parsed else continue
+    account.record(entry.date, entry.event) catch refusal {
+      fail BadLine { number, problem: :refused(refusal) }
+    }
+  }
+
+  account.close()
 }
 
 // Returns none for a line that's blank or only a comment.

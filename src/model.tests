@@ -3,6 +3,8 @@ import random
 import time { Date }
 import ./gauge { Gauge }
 import ./logbook
+import ./movements { Split }
+import ./period { Period }
 import ./quality { Verdict }
 import ./report
 import ./yard { Event, Permit, Yard }
@@ -332,6 +334,80 @@ test "the answers from a whole log agree with the model at the end of each day" 
     books = logbook.replay_until(log, permit, date_of(evening.day))
     evening.expect_matches(books)
     evening.expect_words(books)
+  }
+}
+
+// The yard at the start of a day, or else just after the entry on a line of the log.
+data Snapshot { model: Model, entry: (Int, Event)? = none }
+
+// Draws a log with blank lines and quiet spells, and lists its moments up to a week after its end.
+fn random_history(edit rng: random.Rng) -> (Text, List<Snapshot>) {
+  var model = Model {}, log = "", moments: List<Snapshot> = [Snapshot { model: Model {} }]
+  for step in 0..100 {
+    if rng.below(10) == 0 { log.add("\n") }
+    while rng.below(5) == 0 {
+      model.day += 1
+      moments.push(Snapshot { model })
+    }
+
+    event = model.random_event(edit rng, step)
+    if not model.apply(event) { continue }
+    log.add("{date_of(model.day)} {log_words(event)}\n")
+    moments.push(Snapshot { model, entry: (log.count("\n"), event) })
+  }
+
+  for _ in 0..7 {
+    model.day += 1
+    moments.push(Snapshot { model })
+  }
+
+  (log, moments)
+}
+
+fn Model.held(self) -> Split {
+  Split { waste_kg: @waste_kg(), product_kg: @kilos.count(kilo => kilo.has_passed) }
+}
+
+// Follows each kilogram through each entry, where the program goes by the totals.
+fn expect_movements(period: Period, moments: [Snapshot]) {
+  var delivered = 0, passed = 0, back_to_waste = 0, sold = 0
+  var disposed = Split { waste_kg: 0, product_kg: 0 }
+  for at in 1..moments.size {
+    (_, event) = moments[at].entry else continue
+    (was, now) = (moments[at - 1].model.kilos, moments[at].model.kilos)
+    match event {
+      :sell(_, kg) => sold += kg
+      :dispose(pile, kg) | :dispose_ticket(pile, kg, _) => {
+        is_product = moments[at - 1].model.status(pile) == "product"
+        if is_product { disposed.product_kg += kg } else { disposed.waste_kg += kg }
+      }
+      else => {
+        // No kilogram has left, so each is where it was in the list.
+        delivered += now.size - was.size
+        for place, kilo in was {
+          if now[place].has_passed and not kilo.has_passed { passed += 1 }
+          if kilo.has_passed and not now[place].has_passed { back_to_waste += 1 }
+        }
+      }
+    }
+  }
+
+  moved = period.movements
+  expect moved.opening == moments[0].model.held()
+  expect (moved.delivered_kg, moved.sold_kg, moved.disposed) == (delivered, sold, disposed)
+  expect moved.passed_kg == passed and moved.back_to_waste_kg == back_to_waste
+  expect moved.closing == moments[moments.size - 1].model.held()
+}
+
+test "a period agrees with the model, wherever it starts and ends" {
+  var rng = random.new(each(0..60))
+  (log, moments) = random_history(edit rng)
+  end = moments[moments.size - 1].model.day
+  for first in 0..=end {
+    last = if first == 0 { end } else { first + rng.below(end - first + 1) }
+    within = moments.filter(moment => first <= moment.model.day <= last)
+    period = logbook.replay_period(log, permit, date_of(first), date_of(last))
+    expect_movements(period, within)
   }
 }
 

@@ -1,0 +1,43 @@
+// How a yard's waste and product went from one pair of weights to another.
+import ./yard { Event }
+
+// A weight, by what it counts as.
+pub data Split { waste_kg: Int, product_kg: Int }
+
+pub type Movements {
+  pub readonly opening: Split,
+  pub readonly delivered_kg: Int = 0,
+
+  // The same material counts each time that it changes, so these two can outgrow an Int.
+  pub readonly passed_kg: i128 = 0,
+  pub readonly back_to_waste_kg: i128 = 0,
+
+  pub readonly sold_kg: Int = 0,
+  pub readonly disposed: Split = Split { waste_kg: 0, product_kg: 0 },
+  pub readonly closing: Split,
+}
+
+internal fn Movements.starting_at(held: Split) -> Movements {
+  Movements { opening: held, closing: held }
+}
+
+// Counts an event that left the yard holding `held`.
+internal fn Movements.count(edit self, event: Event, held: Split) {
+  product_lost = @closing.product_kg - held.product_kg
+  match event {
+    :load(_, _, kg) => {
+      @delivered_kg += kg
+      @back_to_waste_kg += product_lost
+    }
+    :crush(_, _, _) | :move(_, _, _) | :lab_result(_, :failed) => @back_to_waste_kg += product_lost
+    :lab_result(_, :passed) => @passed_kg -= product_lost
+    :sell(_, kg) => @sold_kg += kg
+    :dispose(_, kg) | :dispose_ticket(_, kg, _) => {
+      @disposed.product_kg += product_lost
+      @disposed.waste_kg += kg - product_lost
+    }
+    :sample(_, _) | :declare(_) => {}
+  }
+
+  @closing = held
+}
