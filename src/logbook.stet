@@ -119,7 +119,7 @@ pub fn replay_period(log: Str, permit: Permit, first_day: Date, last_day: Date) 
     number = index + 1
     parsed = parse_line(line) catch problem { fail BadLine { number, problem } }
     entry = parsed else continue
-    account.record(entry.date, entry.event) catch refusal {
+    account.record(number, entry.date, entry.event) catch refusal {
       fail BadLine { number, problem: :refused(refusal) }
     }
   }

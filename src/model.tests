@@ -1,10 +1,11 @@
 // Compares the yard with a slow model that follows every kilogram by itself.
 import random
 import time { Date }
+import ./breaches { Breach, BreachKind }
 import ./gauge { Gauge }
 import ./logbook
 import ./movements { Split }
-import ./period { Period }
+import ./period { Peak, Period }
 import ./quality { Verdict }
 import ./report
 import ./yard { Event, Permit, Yard }
@@ -399,6 +400,43 @@ fn expect_movements(period: Period, moments: [Snapshot]) {
   expect moved.closing == moments[moments.size - 1].model.held()
 }
 
+fn Snapshot.kg_in_breach(self, kind: BreachKind) -> Int {
+  match kind {
+    :over_limit => @model.waste_kg() - max_waste_kg
+    :overdue => @model.overdue_kg()
+  }
+}
+
+// Finds the days in breach first, and then looks back at each run of them.
+fn breaches_in(moments: [Snapshot]) -> List<Breach> {
+  var rows = List<Breach>()
+  for from in moments[0].model.day..=moments[moments.size - 1].model.day {
+    for kind in [BreachKind.over_limit, :overdue] {
+      broken = moments.filter(moment => moment.kg_in_breach(kind) > 0)
+      days = broken.map(moment => moment.model.day)
+      if not days.has(from) or days.has(from - 1) { continue }
+
+      var to = from
+      while days.has(to + 1) { to += 1 }
+      run = broken.filter(moment => from <= moment.model.day <= to)
+      rows.push(Breach {
+        kind,
+        from: date_of(from),
+        to: date_of(to),
+        worst_kg: run.map(moment => moment.kg_in_breach(kind)).max() else panic("it has a day"),
+        began: if run[0].entry is some((line, _)) { :line(line) } else { :start_of_day },
+      })
+    }
+  }
+
+  rows
+}
+
+fn peak_of(moments: [Snapshot]) -> Peak {
+  peak = moments.sorted_by(moment => (-moment.model.waste_kg(), moment.model.day))[0].model
+  Peak { kg: peak.waste_kg(), day: date_of(peak.day) }
+}
+
 test "a period agrees with the model, wherever it starts and ends" {
   var rng = random.new(each(0..60))
   (log, moments) = random_history(edit rng)
@@ -408,6 +446,8 @@ test "a period agrees with the model, wherever it starts and ends" {
     within = moments.filter(moment => first <= moment.model.day <= last)
     period = logbook.replay_period(log, permit, date_of(first), date_of(last))
     expect_movements(period, within)
+    expect period.most_waste == peak_of(within)
+    expect period.breaches == breaches_in(within)
   }
 }
 

@@ -62,3 +62,32 @@ test "a period refuses a bad line before, within or after it, as a report does" 
 
   panic("the log was accepted")
 }
+
+fn rows_of(log: Str, first_day: Date, last_day: Date) -> List<Text> {
+  logbook.replay_period(log, permit, first_day, last_day).breaches.map(row => {
+    began = if row.began is :line(number) { "line {number}" } else { "start of day" }
+    "{row.kind.name} {row.from} {row.to} {row.worst_kg} {began}"
+  })
+}
+
+test "over limit comes first on a tie, even if the waste was overdue earlier in the day" {
+  log = "2027-01-04 load T1 a 1000\n2027-01-15 load T2 a 1\n2027-01-15 dispose a 1001"
+  expect rows_of(log, january(1), january(31)) == [
+    "over_limit 2027-01-15 2027-01-15 1 line 2",
+    "overdue 2027-01-15 2027-01-15 1000 start of day",
+  ]
+}
+
+test "a row is cut to the period, and so is its worst" {
+  log = "2027-01-04 load T1 a 1900\n2027-01-05 dispose a 800\n2027-01-08 load T2 a 5000"
+  expect rows_of(log, january(6), january(7))
+    == ["over_limit 2027-01-06 2027-01-07 100 start of day"]
+}
+
+test "a period can take in the calendar's first day, or its last" {
+  log = "0000-01-01 load T1 a 1001\n0000-01-02 dispose a 1001\n9999-12-20 load T2 a 7"
+  dawn = Date { year: 0, month: 1, day: 1 }
+  dusk = Date { year: 9999, month: 12, day: 31 }
+  expect rows_of(log, dawn, dawn) == ["over_limit 0000-01-01 0000-01-01 1 line 1"]
+  expect rows_of(log, dusk.with_day(1), dusk) == ["overdue 9999-12-31 9999-12-31 7 start of day"]
+}
