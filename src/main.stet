@@ -5,6 +5,7 @@ import system
 import time { Date }
 import zone
 import ./logbook
+import ./period { Period }
 import ./report
 import ./stock { Kg, Weight }
 import ./yard { Days, Permit, Refusal, Yard }
@@ -22,6 +23,8 @@ type Command =
   | batches(log: cli.FileOrDash)  // list each batch's age, pile and status
   // say whether a load may come in, and exit with 1 if not
   | gate(log: cli.FileOrDash, kg: Weight, pile: PileName?)
+  // account for the days since FROM, with every breach of the permit
+  | period(log: cli.FileOrDash, from: Text)
 
 // The gate's answer repeats this name, so a line break in it could put a "Yes" under a "No".
 type Printable = Text
@@ -62,18 +65,46 @@ fn read_books(options: Options, file: cli.FileOrDash) -> Yard {
     }
   }
 
-  permit = Permit { max_waste_kg: options.max_kg, max_days: options.max_days }
-  bytes = io.reader_or_stdin(file.path()).read_all() catch e { fail Failure.bad_input("{e}") }
-  log = bytes.utf8() else fail Failure.bad_input("the log isn't UTF-8")
+  permit = options.permit()
+  log = read_log(file)
   if options.on is some(day) {
     return logbook.replay_until(log, permit, day) catch e { fail Failure.bad_input("{e}") }
   }
 
-  // Leaving out an entry that's dated after today could hide a load that has already come in.
   var books = logbook.replay(log, permit) catch e { fail Failure.bad_input("{e}") }
-  day = today()
-  books.advance_to(day) catch e { fail Failure.bad_input("today is {day}, but {e}") }
+  bring_up_to_date(edit books, today())
   books
+}
+
+// FROM comes as text, since cli wouldn't quote a date that it couldn't read.
+fn read_period(options: Options, file: cli.FileOrDash, from: Str) -> Period {
+  first_day =
+    Date.parse(from) else fail Failure.bad_input("FROM: \"{from}\" isn't a date such as 2027-01-31")
+  last_day = options.on else today()
+  if first_day > last_day {
+    fail Failure.bad_input("FROM: \"{from}\" is after the last day, {last_day}")
+  }
+
+  permit = options.permit()
+  log = read_log(file)
+  if options.on is none {
+    var books = logbook.replay(log, permit) catch e { fail Failure.bad_input("{e}") }
+    bring_up_to_date(edit books, last_day)
+  }
+
+  logbook.replay_period(log, permit, first_day, last_day) catch e { fail Failure.bad_input("{e}") }
+}
+
+fn Options.permit(self) -> Permit { Permit { max_waste_kg: @max_kg, max_days: @max_days } }
+
+fn read_log(file: cli.FileOrDash) -> Text {
+  bytes = io.reader_or_stdin(file.path()).read_all() catch e { fail Failure.bad_input("{e}") }
+  bytes.into_text() else fail Failure.bad_input("the log isn't UTF-8")
+}
+
+// Leaving out an entry that's dated after today could hide a load that has already come in.
+fn bring_up_to_date(edit books: Yard, day: Date) {
+  books.advance_to(day) catch e { fail Failure.bad_input("today is {day}, but {e}") }
 }
 
 fn print(text: Str) {
@@ -86,7 +117,16 @@ fn print(text: Str) {
 
 // Returns the exit code.
 fn run(options: Options) -> u8 {
-  claim if succeeds {
+  claim if succeeds and options.command is :period(_, from) {
+    any read_period(given, _, first) returned span {
+      identical(given, options)
+        and first == from
+        and io.printed() == report.account(span)
+        and result == 0
+    }
+  }
+
+  claim if succeeds and options.command is not :period(_, _) {
     any read_books(given, _) returned books {
       identical(given, options) and match options.command {
         :report(_) => io.printed() == report.summary(books) and result == 0
@@ -94,6 +134,7 @@ fn run(options: Options) -> u8 {
         :gate(_, kg, pile) => io.printed() == report.gate(books, kg, pile)
           and result == if kg <= books.room_for(pile) { 0 } else { 1 }
           and if pile is some(name) { books.may_tip_on(name) }
+        :period(_, _) => false
       }
     }
   }
@@ -110,6 +151,7 @@ fn run(options: Options) -> u8 {
       print(report.gate(books, kg, pile))
       if not books.may_accept(kg, pile) { return 1 }
     }
+    :period(log, from) => print(report.account(read_period(options, log, from)))
   }
 
   0

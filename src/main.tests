@@ -385,6 +385,268 @@ test "the gate refuses just the piles that the log would" (declared: SomePiles, 
   })
 }
 
+test "a period shows a morning over the limit that a pass put right" with scenarios {
+  log = """
+    2026-12-14 load T1 intake 30000
+    2026-12-15 crush intake type1 10000
+    2026-12-15 sample S1 type1
+    2026-12-18 result S1 pass
+    2027-01-04 load T2 intake 20000
+    2027-01-05 crush intake bay2 25000
+    2027-01-05 sample S2 bay2
+    2027-01-08 load T3 intake 23000
+    2027-01-08 result S2 pass
+    2027-01-11 sell type1 8000
+    2027-01-12 dispose intake 650
+    2027-02-01 sell bay2 5000
+    """
+
+  stdout = """
+    Yard from 2027-01-01 to 2027-01-31
+    Most waste held: 63,000 kg of 60,000 kg, on 2027-01-08
+
+    Movement            Waste     Product
+    At the start    20,000 kg   10,000 kg
+    Delivered      +43,000 kg        0 kg
+    Passed         -25,000 kg  +25,000 kg
+    Back to waste        0 kg        0 kg
+    Sold                 0 kg   -8,000 kg
+    Disposed of       -650 kg        0 kg
+    At the end      37,350 kg   27,000 kg
+
+    Breach      From        To             Worst  Began
+    over limit  2027-01-08  2027-01-08  3,000 kg  line 8
+
+    """
+
+  with_tool(() => {
+    expect run_command("period - 2027-01-01 {limits} --on 2027-01-31", input: log)
+      == CommandResult { stdout }
+  })
+}
+
+test "a period counts material each time that it changes" with scenarios {
+  log = """
+    2027-01-04 load T1 intake 40000
+    2027-01-04 crush intake a 40000
+    2027-01-04 sample S1 a
+    2027-01-05 result S1 pass
+    2027-01-06 move a b 5000
+    2027-01-06 move a c 6000
+    2027-01-06 move a d 7000
+    2027-01-07 crush a fines 1000
+    2027-01-07 move a fines 2000
+    2027-01-08 load T2 b 400
+    2027-01-08 dispose b 400 T2
+    2027-01-11 sample S2 c
+    2027-01-11 move c d 500
+    2027-01-12 result S2 fail
+    2027-01-13 sample S3 a
+    2027-01-13 sample S4 c
+    2027-01-14 result S3 pass
+    2027-01-14 result S4 pass
+    2027-01-15 dispose a 30
+    2027-01-15 crush c c 100
+    """
+
+  stdout = """
+    Yard from 2027-01-04 to 2027-01-15
+    Most waste held: 40,000 kg of 60,000 kg, on 2027-01-04
+
+    Movement            Waste     Product
+    At the start         0 kg        0 kg
+    Delivered      +40,400 kg        0 kg
+    Passed         -45,500 kg  +45,500 kg
+    Back to waste  +26,500 kg  -26,500 kg
+    Sold                 0 kg        0 kg
+    Disposed of       -400 kg      -30 kg
+    At the end      21,000 kg   18,970 kg
+
+    No breach of the permit
+
+    """
+
+  with_tool(() => {
+    expect run_command("period - 2027-01-04 {limits} --on 2027-01-15", input: log)
+      == CommandResult { stdout }
+  })
+}
+
+test "a period shows waste going overdue on days with no entries" with scenarios {
+  log = """
+    2026-10-01 load T1 intake 18000
+    2026-10-05 load T2 intake 12000
+    2026-12-01 load T3 intake 9000
+    """
+
+  stdout = """
+    Yard from 2026-12-01 to 2027-01-31
+    Most waste held: 39,000 kg of 60,000 kg, on 2026-12-01
+
+    Movement           Waste  Product
+    At the start   30,000 kg     0 kg
+    Delivered      +9,000 kg     0 kg
+    Passed              0 kg     0 kg
+    Back to waste       0 kg     0 kg
+    Sold                0 kg     0 kg
+    Disposed of         0 kg     0 kg
+    At the end     39,000 kg     0 kg
+
+    Breach   From        To              Worst  Began
+    overdue  2026-12-31  2027-01-31  30,000 kg  start of day
+
+    """
+
+  with_tool(() => {
+    expect run_command("period - 2026-12-01 {limits} --on 2027-01-31", input: log)
+      == CommandResult { stdout }
+  })
+}
+
+test "waste that passes on its 91st day has broken the permit, and so has old product that's spoiled"
+    with scenarios {
+  log = """
+    2026-10-01 load T1 intake 18000
+    2026-12-20 crush intake type1 18000
+    2026-12-20 sample S1 type1
+    2026-12-31 result S1 pass
+    2027-01-04 sell type1 3000
+
+    # Topping up the passed pile
+    2027-01-05 load T2 intake 50000
+    2027-01-06 crush intake type1 20000
+    2027-01-06 sample S2 type1
+    2027-01-11 result S2 pass
+    """
+
+  stdout = """
+    Yard from 2026-12-01 to 2027-01-31
+    Most waste held: 65,000 kg of 60,000 kg, on 2027-01-06
+
+    Movement            Waste     Product
+    At the start    18,000 kg        0 kg
+    Delivered      +50,000 kg        0 kg
+    Passed         -53,000 kg  +53,000 kg
+    Back to waste  +15,000 kg  -15,000 kg
+    Sold                 0 kg   -3,000 kg
+    Disposed of          0 kg        0 kg
+    At the end      30,000 kg   35,000 kg
+
+    Breach      From        To              Worst  Began
+    overdue     2026-12-31  2026-12-31  18,000 kg  start of day
+    over limit  2027-01-06  2027-01-11   5,000 kg  line 9
+    overdue     2027-01-06  2027-01-11  15,000 kg  line 9
+
+    """
+
+  with_tool(() => {
+    expect run_command("period - 2026-12-01 {limits} --on 2027-01-31", input: log)
+      == CommandResult { stdout }
+  })
+}
+
+test "a period joins consecutive days over the limit, and cuts them to its own" with scenarios {
+  log = """
+    2026-12-28 load T1 intake 70000
+    2027-01-02 dispose intake 10000
+    2027-01-04 load T2 intake 500
+    2027-01-04 dispose intake 500 T2
+    2027-01-05 load T3 intake 10000
+    2027-01-05 dispose intake 10000 T3
+    2027-01-10 load T4 intake 1
+    2027-01-11 load T5 intake 20000
+    """
+
+  stdout = """
+    Yard from 2027-01-01 to 2027-01-10
+    Most waste held: 70,000 kg of 60,000 kg, on 2027-01-01
+
+    Movement            Waste  Product
+    At the start    70,000 kg     0 kg
+    Delivered      +10,501 kg     0 kg
+    Passed               0 kg     0 kg
+    Back to waste        0 kg     0 kg
+    Sold                 0 kg     0 kg
+    Disposed of    -20,500 kg     0 kg
+    At the end      60,001 kg     0 kg
+
+    Breach      From        To              Worst  Began
+    over limit  2027-01-01  2027-01-02  10,000 kg  start of day
+    over limit  2027-01-04  2027-01-05  10,000 kg  line 3
+    over limit  2027-01-10  2027-01-10       1 kg  line 7
+
+    """
+
+  with_tool(() => {
+    expect run_command("period - 2027-01-01 {limits} --on 2027-01-10", input: log)
+      == CommandResult { stdout }
+  })
+}
+
+test "a period before the first entry is empty" with scenarios {
+  log = "2027-01-04 load T1 intake 18000"
+
+  stdout = """
+    Yard from 2027-01-03 to 2027-01-03
+    Most waste held: 0 kg of 60,000 kg, on 2027-01-03
+
+    Movement       Waste  Product
+    At the start    0 kg     0 kg
+    Delivered       0 kg     0 kg
+    Passed          0 kg     0 kg
+    Back to waste   0 kg     0 kg
+    Sold            0 kg     0 kg
+    Disposed of     0 kg     0 kg
+    At the end      0 kg     0 kg
+
+    No breach of the permit
+
+    """
+
+  with_tool(() => {
+    expect run_command("period - 2027-01-03 {limits} --on 2027-01-03", input: log)
+      == CommandResult { stdout }
+  })
+}
+
+test "a FROM that isn't a date, or is after the last day, is quoted" with scenarios {
+  log = "2027-01-04 load T1 intake 18000"
+  with_tool(() => {
+    expect run_command("period - 2027-01-06 {limits} --on 2027-01-05", input: log)
+      == refusal(`FROM: "2027-01-06" is after the last day, 2027-01-05`)
+    expect run_command("period - 2027-01-09 {limits}", input: "a bad log")
+      == refusal(`FROM: "2027-01-09" is after the last day, 2027-01-08`)
+    for from in ["2027-02-30", "2027-1-4", "last week", "-1", ""] {
+      expect run_command("period - '{from}' {limits}", input: log)
+        == refusal("FROM: \"{from}\" isn't a date such as 2027-01-31")
+    }
+  })
+}
+
+test "a period refuses the same logs as a report" with scenarios {
+  (log, on) = each(
+    ("2027-01-04 load T1 intake 18000\n2027-02-01 sell intake 5000\n", "--on 2027-01-31"),
+    ("2027-01-04 load T1 intake 18000\n2027-01-03 load T2 intake 1\n", ""),
+    ("2027-01-09 load T1 intake 18000\n", ""),
+  )
+
+  with_tool(() => {
+    answer = run_command("period - 2027-01-01 {limits} {on}", input: log)
+    expect answer.exit_code == 2 and answer.stdout == ""
+    expect answer.stderr.contains("line 2") or answer.stderr.contains("today is 2027-01-08")
+    expect answer == run_command("report - {limits} {on}", input: log)
+  })
+}
+
+test "a period runs to the end of today, in the local time zone" with scenarios {
+  (time_zone, day) = each(("UTC", "2027-01-08"), ("JST-9", "2027-01-09"))
+  with_tool(time_zone, () => {
+    answer = run_command("period yard.log 2027-01-01 {limits}")
+    expect answer.stdout.starts_with("Yard from 2027-01-01 to {day}\n")
+    expect answer == run_command("period yard.log 2027-01-01 {limits} --on {day}")
+  })
+}
+
 test "a reader that goes away ends the tool with 141" with scenarios {
   with_tool(() => {
     process = start_command("report yard.log {limits}")

@@ -1,6 +1,9 @@
 // Puts the yard's answers into words.
 import time
 import unicode { Align, format_table }
+import ./breaches { Breach }
+import ./movements { Movements }
+import ./period { Period }
 import ./piles { Holding }
 import ./quality { Quality, Verdict }
 import ./stock { Batch, Weight }
@@ -8,6 +11,8 @@ import ./yard { Yard }
 
 const pile_columns: [Align; 3] = [:left, :right, :right]
 const batch_columns: [Align; 4] = [:left, :left, :right, :right]
+const movement_columns: [Align; 3] = [:left, :right, :right]
+const breach_columns: [Align; 4] = [:left, :left, :left, :right]
 
 pub fn summary(books: Yard) -> Text {
   spec piles_part = if books.piles.by_name.is_empty() {
@@ -54,6 +59,52 @@ pub fn gate(books: Yard, load: Weight, pile: Str?) -> Text {
   overdue = books.overdue()
   if not overdue.is_empty() { answer.add("{overdue_warning(books, overdue)}\n") }
   answer
+}
+
+pub fn account(span: Period) -> Text {
+  peak = span.most_waste
+  heading = "Yard from {span.first_day} to {span.last_day}\n"
+    + "Most waste held: {kg(peak.kg)} of {kg(span.permit.max_waste_kg)}, on {peak.day}\n"
+
+  verdict = if span.breaches.is_empty() {
+    "No breach of the permit\n"
+  } else {
+    format_table(breach_rows(span.breaches), breach_columns)
+  }
+
+  "{heading}\n{format_table(movement_rows(span.movements), movement_columns)}\n{verdict}"
+}
+
+fn movement_rows(moved: Movements) -> List<List<Text>> {
+  [
+    ["Movement", "Waste", "Product"],
+    ["At the start", kg(moved.opening.waste_kg), kg(moved.opening.product_kg)],
+    ["Delivered", gain(moved.delivered_kg), kg(0)],
+    ["Passed", loss(moved.passed_kg), gain(moved.passed_kg)],
+    ["Back to waste", gain(moved.back_to_waste_kg), loss(moved.back_to_waste_kg)],
+    ["Sold", kg(0), loss(moved.sold_kg)],
+    ["Disposed of", loss(moved.disposed.waste_kg), loss(moved.disposed.product_kg)],
+    ["At the end", kg(moved.closing.waste_kg), kg(moved.closing.product_kg)],
+  ]
+}
+
+fn breach_rows(found: [Breach]) -> List<List<Text>> {
+  var rows: List<List<Text>> = [["Breach", "From", "To", "Worst", "Began"]]
+  for breach in found {
+    kind = match breach.kind {
+      :over_limit => "over limit"
+      :overdue => "overdue"
+    }
+
+    began = match breach.began {
+      :start_of_day => "start of day"
+      :line(number) => "line {number}"
+    }
+
+    rows.push([kind, "{breach.from}", "{breach.to}", kg(breach.worst_kg), began])
+  }
+
+  rows
 }
 
 // Says when a pile is new, so that a misspelled pile of product gets noticed.
@@ -159,6 +210,20 @@ fn list_or_nothing(items: [Text]) -> Text {
 }
 
 fn kg(weight: Int) -> Text { "{weight.with_commas()} kg" }
+
+fn gain(weight: i128) -> Text {
+  if weight == 0 { kg(0) } else { "+{wide_number(weight)} kg" }
+}
+
+fn loss(weight: i128) -> Text {
+  if weight == 0 { kg(0) } else { "-{wide_number(weight)} kg" }
+}
+
+// Only an Int has `with_commas`.
+fn wide_number(number: i128) -> Text {
+  if number <= Int.max_value() { return Int(number).with_commas() }
+  "{wide_number(number / 1000)},{Int(number % 1000).zero_pad(3)}"
+}
 
 fn days(count: Int) -> Text { count.with_noun("day", "days") }
 

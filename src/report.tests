@@ -107,3 +107,26 @@ test "a sample that could pass a pile is shown ahead of one that can't, until it
 
   expect summary(yard_on(day, 1000, entries)).lines()[8].ends_with(" days  {status}")
 }
+
+test "a period can pass more than an Int can hold, and still adds up" {
+  heaviest = Int.max_value()
+  var entries = "2027-01-04 load T1 a {heaviest}\n"
+  for round in 0..7 {
+    entries.add("2027-01-04 crush a a 1\n2027-01-04 crush a a {heaviest}\n")
+    entries.add("2027-01-04 sample S{round} a\n2027-01-04 result S{round} pass\n")
+  }
+
+  day = Date { year: 2027, month: 1, day: 4 }
+  span = logbook.replay_period(entries, Permit { max_waste_kg: 0, max_days: 0 }, day, day)
+  expect account(span).lines()[5..8] == [
+    "Delivered       +9,223,372,036,854,775,807 kg                            0 kg",
+    "Passed         -64,563,604,257,983,430,649 kg  +64,563,604,257,983,430,649 kg",
+    "Back to waste  +55,340,232,221,128,654,842 kg  -55,340,232,221,128,654,842 kg",
+  ]
+}
+
+test wide_number {
+  9_223_372_036_854_775_807      => "9,223,372,036,854,775,807"
+  9_223_372_036_854_775_808      => "9,223,372,036,854,775,808"
+  10_000_000_000_000_000_020_003 => "10,000,000,000,000,000,020,003"
+}
