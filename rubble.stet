@@ -4,7 +4,10 @@
 pub module
 
 import time { Date }
+import ./src/breaches
 import ./src/logbook
+import ./src/movements
+import ./src/period
 import ./src/piles
 import ./src/quality
 import ./src/stock
@@ -28,6 +31,14 @@ pub type Lot = stock.Lot
 pub type Kg = stock.Kg
 pub type Weight = stock.Weight
 
+pub type Period = period.Period
+pub type Peak = period.Peak
+pub type Movements = movements.Movements
+pub type Split = movements.Split
+pub type Breach = breaches.Breach
+pub type BreachKind = breaches.BreachKind
+pub type Occasion = breaches.Occasion
+
 pub type BadLine = logbook.BadLine
 pub type Problem = logbook.Problem
 pub type Keyword = logbook.Keyword
@@ -47,4 +58,12 @@ pub fn replay_until(log: Str, permit: Permit, day: Date) -> Yard fails BadLine {
   claim if succeeds { logbook.has_replayed_until(result, log, day) }
 
   logbook.replay_until(log, permit, day)
+}
+
+// Accounts for the days from `first_day` to `last_day`. Later entries are checked too.
+pub fn replay_period(log: Str, permit: Permit, first_day: Date, last_day: Date) -> Period
+    fails BadLine {
+  require first_day <= last_day
+
+  logbook.replay_period(log, permit, first_day, last_day)
 }

@@ -1,5 +1,5 @@
 // These tests import the library by its name, so they see only what another project would.
-import rubble { BadLine, Permit, Yard }
+import rubble { BadLine, Breach, Peak, Permit, Split, Yard }
 import time { Date }
 
 const permit = Permit { max_waste_kg: 50_000, max_days: 90 }
@@ -44,4 +44,18 @@ test "another project can replay a log, and is told of a bad line" {
     number: 3,
     problem: :refused(:still_waste("a")),
   }
+}
+
+test "another project can account for a period" {
+  log = "2027-01-03 load T1 a 50000\n2027-01-04 load T2 a 300\n2027-01-04 dispose a 500\n"
+  span = rubble.replay_period(log, permit, day, day.with_day(31))
+  expect span.most_waste == Peak { kg: 50_300, day }
+  expect span.breaches
+    == [Breach { kind: :over_limit, from: day, to: day, worst_kg: 300, began: :line(2) }]
+
+  moved = span.movements
+  expect moved.opening == Split { waste_kg: 50_000, product_kg: 0 }
+  expect (moved.delivered_kg, moved.disposed.waste_kg) == (300, 500)
+  expect moved.closing == Split { waste_kg: 49_800, product_kg: 0 }
+  expect moved == rubble.replay_period(log, permit, day, day).movements
 }
