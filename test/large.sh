@@ -28,6 +28,8 @@ ask gate log 4000000000
 expect_line "Yes: there's room for 4,000,000,000 kg on a pile of waste or on bare ground"
 ask batches log
 [ "$(grep -c ' intake ' out)" = 50000 ]
+ask period log 2025-01-01
+expect_line 'overdue  2026-01-02  2027-01-01  1,000,000,000 kg  start of day'
 
 # A million more: 500,000 loads lie in one pile, and half of each is sent back, newest first.
 # That pile is one of 1,000 that are declared.
@@ -45,3 +47,29 @@ expect_line 'Delivered 10,000,000,000 kg = on site 5,000,000,000 kg + sold 0 kg 
 printf '2027-01-01 load A a 9223372036854775806\n2027-01-01 load B b 1\n2027-01-01 move b a 1\n' > log
 ask report log
 expect_line 'Gate can accept: 0 kg'
+
+# Makes a log of 200,000 entries over ten years, by running some awk for each i and its date. Then
+# it accounts for the whole calendar.
+ten_years() {
+  awk 'BEGIN {
+    for (i = 0; i < 50400; i++) {
+      day = int(i / 15)
+      date = sprintf("%d-%02d-%02d", 2017 + day / 336, 1 + day % 336 / 28, 1 + day % 28)
+      '"$1"'
+    }
+  }' > log
+  "$PROGRAM" period log 0000-01-01 --max-kg 50000 --max-days 0 --on 9999-12-31 > out
+}
+
+# One pile grows to 50,000 batches, and is spoiled and passed again after each.
+ten_years '
+  print date " load T" i " intake 1"
+  print date " crush intake heap 1"
+  print date " sample S" i " heap"
+  print date " result S" i " pass"'
+expect_line 'Back to waste  +1,270,054,800 kg  -1,270,054,800 kg'
+expect_line 'over limit  2026-12-02  2026-12-28     400 kg  line 200002'
+
+# Each load is left in a pile of its own.
+ten_years 'for (j = 4 * i; j < 4 * i + 4; j++) print date " load T" j " pile" j " 1"'
+expect_line 'overdue     2017-01-02  9999-12-31  201,600 kg  start of day'
