@@ -2,6 +2,7 @@
 
 A library, and a command called `rubble`, that replay a recycling yard's log. They say which piles
 still count as waste, what may be sold, what needs sampling and how much more the gate can accept.
+They also account for a period, with every breach of the permit.
 
 ## The command
 Build it with `stet release -o out/rubble`. Give it a log, or `-` for standard input, and the
@@ -30,6 +31,7 @@ No: there's room for 950 kg on type1, where a load would turn 10,000 kg of produ
 | `report LOG` | The state of the yard, as above, and any waste that's overdue |
 | `batches LOG` | Where each batch is, with its age and status |
 | `gate LOG KG [PILE]` | Whether a load may come in, to be tipped on that pile |
+| `period LOG FROM` | What came and went from the start of FROM, and when the permit was broken |
 
 Without `--on`, the answer is for today in the local time zone. The exit code is 1 if the gate says
 no, 2 for a mistake in the options or the log, 3 if output was lost, 141 if it went to a pipe that
@@ -38,6 +40,39 @@ was closed, and otherwise 0.
 In every table, a status ends with `, sample at the lab` if a sample there could pass the pile. If
 none could, but one was taken from material that has reached the pile, it ends with
 `, sample at the lab can only fail it`.
+
+### A period
+```console
+$ out/rubble period example/yard.log 2026-11-01 --max-kg 59000 --max-days 90 --on 2027-01-09
+Yard from 2026-11-01 to 2027-01-09
+Most waste held: 59,550 kg of 59,000 kg, on 2026-11-16
+
+Movement            Waste     Product
+At the start    39,650 kg        0 kg
+Delivered      +40,050 kg        0 kg
+Passed         -30,000 kg  +30,000 kg
+Back to waste  +10,000 kg  -10,000 kg
+Sold                 0 kg  -12,000 kg
+Disposed of       -650 kg        0 kg
+At the end      59,050 kg    8,000 kg
+
+Breach      From        To              Worst  Began
+over limit  2026-11-16  2026-11-20     550 kg  line 4
+overdue     2027-01-01  2027-01-09  19,000 kg  start of day
+over limit  2027-01-04  2027-01-09      50 kg  line 13
+```
+
+The period runs to the end of the `--on` day, or of today. The exit code is 0, breach or not.
+
+- **Passed** is waste that a pass made product. **Back to waste** is product that failed, was
+  crushed, was moved onto waste or had waste tipped on it. Material counts each time that it
+  changes. A disposal counts under what its pile was.
+- **The yard is judged at the start of every day, and again after each entry.** So a morning over
+  the limit counts, and so does waste that passes on its 91st day under a 90-day permit. A future
+  `--on` shows when waste will go overdue if nothing is done.
+- **Consecutive days with one kind of breach make one row,** which is cut to the period. Worst is the
+  most that the yard was over by, or the most that was overdue at once. Began is the row's first
+  moment in breach.
 
 ## The log
 Each line is a date and one event, in the order that they happened. Names are single words, weights
@@ -97,6 +132,9 @@ ages are counted to the latest date that the yard has been given.
 `:dispose_ticket(pile, kg, ticket)` is a disposal that names its ticket, and `:declare(pile)`
 declares a pile. `may_tip_on(pile)` says whether a pile may be tipped on. Ask it beside `gate_room`
 or `may_accept`, which go by weight alone.
+
+`rubble.replay_period(log, permit, first_day, last_day)` returns a `Period`, with the command's
+figures in `most_waste`, `movements` and `breaches`. It panics if `first_day` is after `last_day`.
 
 ## What's proved, and what's tested
 These are proved of the library, for every yard and event:
