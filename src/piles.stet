@@ -114,6 +114,11 @@ pub spec fn Piles.kg_at(self, name: Str, batch: Batch) -> Int {
   if @by_name.get(name) is some(pile) { pile.stock.kg_of(batch) } else { 0 }
 }
 
+// How much of one pile arrived before a day, whether it's waste or not.
+pub spec fn Piles.kg_before(self, name: Str, day: Int) -> Int {
+  if @by_name.get(name) is some(pile) { pile.stock.kg_before(day) } else { 0 }
+}
+
 pub spec fn kg_listed(holdings: [Holding], name: Str, batch: Batch) -> Int {
   holdings.sum(held => if held.pile == name and held.batch == batch { held.kg } else { 0 })
 }
@@ -181,6 +186,10 @@ pub fn Piles.draw(edit self, name: Str, kg: Weight) -> Pile {
   }
 
   claim if @by_name.get(name) is some(left) { result.stock.is_no_newer_than(left.stock) }
+  claim every day: Int {
+    result.stock.kg_before(day) == min(kg, (old self).kg_before(name, day))
+      and @kg_before(name, day) + result.stock.kg_before(day) == (old self).kg_before(name, day)
+  }
 
   var pile = @by_name.swap_remove(name) else panic("a pile that has weight exists")
   if kg == pile.stock.kg { return pile }
@@ -208,6 +217,10 @@ pub fn Piles.remove(edit self, name: Str, batch: Batch, kg: Weight) {
     (old @by_name).get(name) is some(whole) and identical(left.quality, whole.quality)
   }
 
+  claim every day: Int {
+    @kg_before(name, day) == (old self).kg_before(name, day) - batch.kg_if_before(day, kg)
+  }
+
   var pile = @by_name.swap_remove(name) else panic("a pile that has weight exists")
   pile.stock.remove(batch, kg)
   if pile.stock.kg > 0 { @by_name[name] = pile }
@@ -232,6 +245,10 @@ pub fn Piles.tip(edit self, name: Str, take added: Pile) {
 
   claim every batch: Batch {
     @kg_at(name, batch) == (old self).kg_at(name, batch) + (old added).stock.kg_of(batch)
+  }
+
+  claim every day: Int {
+    @kg_before(name, day) == (old self).kg_before(name, day) + (old added).stock.kg_before(day)
   }
 
   claim @grade_of(name) == min((old self).grade_of(name), grade(old added.quality.status))
@@ -268,6 +285,14 @@ pub fn Piles.take_sample(edit self, name: Str, sample: Str) {
 // The sampled material may be in any pile by now.
 pub fn Piles.apply_result(edit self, sample: Str, verdict: Verdict) {
   claim every name: Text { @kg_in(name) == (old self).kg_in(name) }
+  claim every name: Text {
+    every batch: Batch { @kg_at(name, batch) == (old self).kg_at(name, batch) }
+  }
+
+  claim every name: Text {
+    every day: Int { @kg_before(name, day) == (old self).kg_before(name, day) }
+  }
+
   claim every name: Text {
     @grade_of(name) == (old self).grade_after_result(name, sample, verdict)
   }

@@ -29,6 +29,10 @@ pub type Quality {
     every sample: Text { not @covered_by.has(sample) }
   }
 
+  claim every sample: Text {
+    if @covered_by.has(sample) { @touched_by.has(sample) }
+  }
+
 pub fn Quality.of_rubble() -> Quality {
   Quality { status: :rubble, covered_by: Set(), touched_by: Set() }
 }

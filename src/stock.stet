@@ -13,6 +13,10 @@ pub data Batch { arrived: Date, number: Size, ticket: Text }
 
 pub Batch is Ordered
 
+pub spec fn Batch.kg_if_before(self, day: Int, kg: Int) -> Int {
+  if @arrived.day_number() < day { kg } else { 0 }
+}
+
 // The part of a batch that lies in one pile.
 pub data Lot { batch: Batch, kg: Weight }
 
@@ -28,6 +32,8 @@ pub spec fn Stock.kg_of(self, batch: Batch) -> Int {
 
 // The weight that arrived before a day, which is given by its day number.
 pub spec fn Stock.kg_before(self, day: Int) -> Int {
+  claim 0 <= result <= @kg
+
   @weights.entries()
     .sum(entry => if entry.key.arrived.day_number() < day { entry.value } else { 0 })
 }
@@ -45,6 +51,7 @@ pub spec fn Stock.is_no_newer_than(self, other: Stock) -> Bool {
 pub fn Stock.empty() -> Stock {
   claim result.kg == 0
   claim every batch: Batch { result.kg_of(batch) == 0 }
+  claim every day: Int { result.kg_before(day) == 0 }
 
   Stock { weights: SortedMap.new(), kg: 0 }
 }
@@ -57,16 +64,49 @@ pub fn Stock.kg_held(self, batch: Batch) -> Int {
 
 // The weight that arrived on or after `start`, and before `end`.
 internal fn Stock.kg_between(self, start: Date, end: Date) -> Int {
-  var total = 0
-  for entry in @weights.iter().at_least(ahead_of(start)).less_than(ahead_of(end)) {
-    total += entry.value
-  }
+  proved require start <= end
+  claim result == @kg_before(end.day_number()) - @kg_before(start.day_number())
 
+  later = @weights.iter().at_least(ahead_of(start))
+  between = later.less_than(ahead_of(end))
+
+  spec all = @weights.entries()
+  spec first = all.size - later.entries().size
+  spec stop = first + between.entries().size
+  proof @weights.is_ascending_when_valid()
+  prove 0 <= first <= stop <= all.size
+  prove identical(later.entries(), all[first..])
+  prove identical(between.entries(), all[first..stop])
+  prove every i in 0..all.size { (i < first) == (all[i].key.arrived < start) }
+  prove every i in 0..all.size { (i < stop) == (all[i].key.arrived < end) }
+  proof @weighs_first_batches(first, start)
+  proof @weighs_first_batches(stop, end)
+
+  var total = 0
+  for entry in between { total += entry.value }
+  prove total == between.entries().sum(entry => entry.value)
   total
+}
+
+proof fn Stock.weighs_first_batches(self, count: Int, day: Date) {
+  spec all = @weights.entries()
+
+  require 0 <= count <= all.size
+  require every i in 0..all.size { (i < count) == (all[i].key.arrived < day) }
+
+  claim @kg_before(day.day_number()) == all[..count].sum(entry => entry.value)
 }
 
 // The first day, from `start` on, on which any of it arrived.
 internal fn Stock.next_arrival(self, start: Date) -> Date? {
+  claim if result is some(next) { next >= start }
+  claim every day: Int {
+    if day >= start.day_number()
+        and (result is none or result is some(next) and day <= next.day_number()) {
+      @kg_before(day) == @kg_before(start.day_number())
+    }
+  }
+
   var later = @weights.iter().at_least(ahead_of(start))
   later.next()?.key.arrived
 }
@@ -80,6 +120,10 @@ pub fn Stock.add(edit self, take batch: Batch, kg: Weight) {
     @kg_of(other) == (old self).kg_of(other) + if other == old batch { kg } else { 0 }
   }
 
+  claim every day: Int {
+    @kg_before(day) == (old self).kg_before(day) + (old batch).kg_if_before(day, kg)
+  }
+
   held: Int = @weights.get(batch) else 0
   _ = @weights.put(batch, held + kg)
   @kg += kg
@@ -91,6 +135,10 @@ pub fn Stock.remove(edit self, batch: Batch, kg: Weight) {
   claim @kg == old @kg - kg
   claim every other: Batch {
     @kg_of(other) == (old self).kg_of(other) - if other == batch { kg } else { 0 }
+  }
+
+  claim every day: Int {
+    @kg_before(day) == (old self).kg_before(day) - batch.kg_if_before(day, kg)
   }
 
   held = @weights.remove(batch) else panic("a batch that has weight is there")
@@ -107,6 +155,10 @@ pub fn Stock.draw(edit self, kg: Weight) -> Stock {
   }
 
   claim result.is_no_newer_than(self)
+  claim every day: Int {
+    result.kg_before(day) == min(kg, (old self).kg_before(day))
+      and @kg_before(day) + result.kg_before(day) == (old self).kg_before(day)
+  }
 
   var drawn = Stock.empty()
   while drawn.kg < kg {
@@ -125,7 +177,16 @@ pub fn Stock.absorb(edit self, take other: Stock) {
     @kg_of(batch) == (old self).kg_of(batch) + (old other).kg_of(batch)
   }
 
+  claim every day: Int {
+    @kg_before(day) == (old self).kg_before(day) + (old other).kg_before(day)
+  }
+
   while other.kg > 0 {
+    invariant every day: Int {
+      @kg_before(day) + other.kg_before(day)
+        == (old self).kg_before(day) + (old other).kg_before(day)
+    }
+
     lot = other.pop_oldest()
     @add(lot.batch, lot.kg)
   }
@@ -140,6 +201,14 @@ fn Stock.pop_oldest(edit self) -> Lot {
 
   claim every batch: Batch {
     if (old self).kg_of(batch) > 0 { result.batch <= batch }
+  }
+
+  claim every day: Int {
+    @kg_before(day) == (old self).kg_before(day) - result.batch.kg_if_before(day, result.kg)
+  }
+
+  claim every day: Int {
+    if result.batch.arrived.day_number() >= day { (old self).kg_before(day) == 0 }
   }
 
   oldest = @weights.pop_first() else panic("stock that has weight has a batch")

@@ -235,6 +235,9 @@ pub fn Yard.record(edit self, date: Date, event: Event) fails Refusal {
     cases event
   }
 
+  // So the weight in each pile that's older than any given day is known without looking at batches.
+  claim if succeeds { ages_follow_material(old self, date, event, @piles) } by { cases event }
+
   // Product can be sold, and nothing else can.
   claim if event is :sell(pile, kg) {
     succeeds
@@ -442,6 +445,29 @@ spec fn oldest_left_first(was: Piles, name: Text, now: Piles) -> Bool {
   }
 }
 
+spec fn ages_follow_material(was: Yard, date: Date, event: Event, now: Piles) -> Bool {
+  every name: Text {
+    every day: Int {
+      spec gain = now.kg_before(name, day) - was.piles.kg_before(name, day)
+      match event {
+        :load(_, target, kg) if target == name => gain
+          == if date.day_number() < day { kg } else { 0 }
+        :crush(source, target, kg) | :move(source, target, kg) => {
+          moved = min(kg, was.piles.kg_before(source, day))
+          gain
+            == (if target == name { moved } else { 0 }) - (if source == name { moved } else { 0 })
+        }
+        :sell(source, kg) | :dispose(source, kg) if source == name =>
+          gain == -min(kg, was.piles.kg_before(source, day))
+        :dispose_ticket(source, kg, ticket) if source == name => was.arrival_of(ticket)
+            is some(arrived)
+          and gain == if arrived.day_number() < day { -kg } else { 0 }
+        else => gain == 0
+      }
+    }
+  }
+}
+
 // Says exactly which piles are product after an event. Only a pass makes product of waste.
 spec fn product_has_passed(was: Piles, event: Event, now: Piles) -> Bool {
   every name: Text {
@@ -509,6 +535,21 @@ spec fn samples_follow_material(was: Piles, event: Event, now: Piles) -> Bool {
 }
 
 fn Yard.receive(edit self, date: Date, ticket: Str, pile: Str, kg: Weight) fails Refusal {
+  claim every name: Text {
+    every batch: Batch { @piles.kg_at(name, batch) >= (old @piles).kg_at(name, batch) }
+  }
+
+  claim if succeeds {
+    every day: Int {
+      @piles.kg_before(pile, day)
+        == (old @piles).kg_before(pile, day) + if date.day_number() < day { kg } else { 0 }
+    }
+  }
+
+  claim every name: Text {
+    name == pile or identical(@piles.by_name.get(name), (old @piles.by_name).get(name))
+  }
+
   if @tickets.has(ticket) { fail :ticket_reused(ticket) }
 
   // Every other weight is a part of this one, so none of them can overflow.
