@@ -236,7 +236,16 @@ pub fn Yard.record(edit self, date: Date, event: Event) fails Refusal {
   }
 
   // So the weight in each pile that's older than any given day is known without looking at batches.
-  claim if succeeds { ages_follow_material(old self, date, event, @piles) } by { cases event }
+  claim if succeeds {
+    every name: Text {
+      every day: Int {
+        @piles.kg_before(name, day)
+          == (old @piles).kg_before(name, day) + (old self).kg_gained_before(date, event, name, day)
+      }
+    }
+  } by {
+    cases event
+  }
 
   // Product can be sold, and nothing else can.
   claim if event is :sell(pile, kg) {
@@ -391,6 +400,26 @@ pub fn Yard.may_accept(self, kg: Weight, pile: Str? = none) -> Bool {
   kg <= @gate_room(pile)
 }
 
+// The same yard on another day.
+pub spec fn Yard.on(self, date: Date) -> Yard { Yard { ..self, today: date } }
+
+// Whether this is what `was` became by recording one more event on the same day.
+pub spec fn Yard.follows(self, was: Yard, event: Event) -> Bool {
+  @today == was.today
+    and @permit == was.permit
+    and @recorded() == was.recorded() + [(@today, event)]
+}
+
+pub spec fn Yard.waste_kg(self) -> Int {
+  @piles.by_name.values()
+    .sum(pile => if pile.quality.status == :product { 0 } else { pile.stock.kg })
+}
+
+pub spec fn Yard.product_kg(self) -> Int {
+  @piles.by_name.values()
+    .sum(pile => if pile.quality.status == :product { pile.stock.kg } else { 0 })
+}
+
 // All the waste that arrived more than the permit's number of days ago.
 pub spec fn Yard.overdue_kg(self) -> Int {
   @piles.waste_kg_before(@today.day_number() - @permit.max_days)
@@ -445,26 +474,23 @@ spec fn oldest_left_first(was: Piles, name: Text, now: Piles) -> Bool {
   }
 }
 
-spec fn ages_follow_material(was: Yard, date: Date, event: Event, now: Piles) -> Bool {
-  every name: Text {
-    every day: Int {
-      spec gain = now.kg_before(name, day) - was.piles.kg_before(name, day)
-      match event {
-        :load(_, target, kg) if target == name => gain
-          == if date.day_number() < day { kg } else { 0 }
-        :crush(source, target, kg) | :move(source, target, kg) => {
-          moved = min(kg, was.piles.kg_before(source, day))
-          gain
-            == (if target == name { moved } else { 0 }) - (if source == name { moved } else { 0 })
-        }
-        :sell(source, kg) | :dispose(source, kg) if source == name =>
-          gain == -min(kg, was.piles.kg_before(source, day))
-        :dispose_ticket(source, kg, ticket) if source == name => was.arrival_of(ticket)
-            is some(arrived)
-          and gain == if arrived.day_number() < day { -kg } else { 0 }
-        else => gain == 0
-      }
+// What an event adds to the part of a pile that arrived before a day.
+pub spec fn Yard.kg_gained_before(self, date: Date, event: Event, name: Text, day: Int) -> Int {
+  match event {
+    :load(_, target, kg) if target == name and date.day_number() < day => kg
+    :crush(source, target, kg) | :move(source, target, kg) => {
+      moved = min(kg, @piles.kg_before(source, day))
+      (if target == name { moved } else { 0 }) - (if source == name { moved } else { 0 })
     }
+    :sell(source, kg) | :dispose(source, kg) if source == name =>
+      -min(kg, @piles.kg_before(source, day))
+    :dispose_ticket(source, kg, ticket) if source == name => if @arrival_of(ticket) is some(arrived)
+        and arrived.day_number() < day {
+      -kg
+    } else {
+      0
+    }
+    else => 0
   }
 }
 
