@@ -64,6 +64,13 @@ pub fn replay_until(log: Str, permit: Permit, day: Date) -> Yard fails BadLine {
 pub fn replay_period(log: Str, permit: Permit, first_day: Date, last_day: Date) -> Period
     fails BadLine {
   require first_day <= last_day
+  claim if succeeds {
+    result.permit == permit and result.first_day == first_day and result.last_day == last_day
+  }
+
+  claim if succeeds {
+    logbook.has_replayed_until(result.closing_books(), log, last_day)
+  }
 
   logbook.replay_period(log, permit, first_day, last_day)
 }

@@ -2,7 +2,7 @@
 // after every entry, when adding up each batch or even each pile would take too long.
 import sorted { SortedMap }
 import time { Date }
-import ./movements { Split }
+import ./movements { Split, can_follow }
 import ./piles { Pile, Piles }
 import ./stock { Kg }
 import ./yard { Event, Permit, Refusal, Yard }
@@ -48,6 +48,7 @@ pub fn Gauge.advance_to(edit self, date: Date) fails Refusal {
 pub fn Gauge.record(edit self, event: Event) fails Refusal {
   claim if fails { identical(@books, old @books) }
   claim if succeeds { @books.follows(old @books, event) }
+  claim if succeeds { can_follow((old self).held(), event, @held()) } by { cases event }
 
   changes = @changes(event)
   @books.record(@books.today, event)
@@ -66,8 +67,19 @@ pub fn Gauge.record(edit self, event: Event) fails Refusal {
     cases event
   }
 
+  prove if event is :sell(_, _) | :sample(_, _) | :declare(_) {
+    every change in changes {
+      @shares.waste_kg_in(change.pile) == 0 and @books.piles.waste_kg_in(change.pile) == 0
+    }
+  }
+
   for at, change in changes {
     invariant @shares.has_none_due(cutoff.day_number())
+    invariant if event is :sell(_, _) | :sample(_, _) | :declare(_) {
+      @shares.waste_kg == old @shares.waste_kg
+        and every later in changes { @shares.waste_kg_in(later.pile) == 0 }
+    }
+
     invariant every name: Text {
       changes[at..].any(later => later.pile == name)
         or @shares.is_right_about(@books.piles, name, cutoff.day_number())
@@ -97,7 +109,7 @@ fn Gauge.changes(self, event: Event) -> List<Change> {
   }
 
   claim every name: Text {
-    if may_change(@books.piles, event, name) { result.any(change => change.pile == name) }
+    may_change(@books.piles, event, name) == result.any(change => change.pile == name)
   } by {
     cases event
   }
@@ -169,6 +181,8 @@ fn Shares.old_kg_in(self, name: Str) -> Int { @by_name.get(name)?.old_kg else 0 
 fn Shares.update(edit self, piles: Piles, name: Str, old_kg: Int, cutoff: Date) {
   proved require old_kg == piles.kg_before(name, cutoff.day_number())
   claim @is_right_about(piles, name, cutoff.day_number())
+  claim @waste_kg_in(name) == piles.waste_kg_in(name)
+  claim @waste_kg == old @waste_kg - (old self).waste_kg_in(name) + @waste_kg_in(name)
   claim if @by_name.get(name)?.next_arrival is some(next) { next >= cutoff }
   claim every other: Text {
     other == name or @by_name.get(other) == (old @by_name).get(other)
@@ -228,6 +242,8 @@ spec fn may_change(piles: Piles, event: Event, name: Text) -> Bool {
     :sample(_, _) | :declare(_) => false
   }
 }
+
+spec fn Shares.waste_kg_in(self, name: Str) -> Int { @by_name.get(name)?.waste_kg else 0 }
 
 // Whether a pile's share holds from `cutoff` until its next batch becomes old.
 spec fn Shares.is_right_about(self, piles: Piles, name: Str, cutoff: Int) -> Bool {

@@ -113,9 +113,22 @@ fn replay_entries(log: Str, permit: Permit, day: Date) -> Yard fails BadLine {
 pub fn replay_period(log: Str, permit: Permit, first_day: Date, last_day: Date) -> Period
     fails BadLine {
   require first_day <= last_day
+  claim if succeeds {
+    result.permit == permit and result.first_day == first_day and result.last_day == last_day
+  }
+
+  claim if succeeds { has_replayed_until(result.closing_books(), log, last_day) }
 
   var account = Account.new(permit, first_day, last_day)
-  for index, line in log.lines() {
+  lines = log.lines()
+  for index, line in lines {
+    spec books = account.books_so_far()
+
+    invariant books.permit == permit
+      and account.first_day == first_day
+      and account.last_day == last_day
+    invariant has_recorded(books, lines[..index].filter(done => is_entry_by(done, last_day)))
+
     number = index + 1
     parsed = parse_line(line) catch problem { fail BadLine { number, problem } }
     entry = parsed else continue

@@ -78,6 +78,23 @@ fn read_books(options: Options, file: cli.FileOrDash) -> Yard {
 
 // FROM comes as text, since cli wouldn't quote a date that it couldn't read.
 fn read_period(options: Options, file: cli.FileOrDash, from: Str) -> Period {
+  claim if succeeds {
+    result.permit.max_waste_kg == options.max_kg and result.permit.max_days == options.max_days
+  }
+
+  claim if succeeds { time.parsed_date(from) == result.first_day }
+  claim if succeeds and options.on is some(day) { result.last_day == day }
+  claim if succeeds and options.on is none {
+    any today() returned day { result.last_day == day }
+  }
+
+  claim if succeeds {
+    any io.Reader.read_all returned input {
+      input.utf8() is some(text)
+        and logbook.has_replayed_until(result.closing_books(), text, result.last_day)
+    }
+  }
+
   first_day =
     Date.parse(from) else fail Failure.bad_input("FROM: \"{from}\" isn't a date such as 2027-01-31")
   last_day = options.on else today()

@@ -1,25 +1,49 @@
 // The account of a yard over some days: what came and went, and when the permit was broken.
 import time { Date }
-import ./breaches { Breach, Breaches, Occasion }
+import ./breaches { Breach, BreachKind, Breaches, Occasion, YardAt }
 import ./gauge { Gauge }
-import ./movements { Movements }
-import ./yard { Event, Permit, Refusal }
+import ./movements { Movements, Split }
+import ./yard { Event, Permit, Refusal, Yard }
 
 // It runs from the start of its first day to the end of its last.
-pub data Period {
-  first_day: Date,
-  last_day: Date,
-  permit: Permit,
-  most_waste: Peak,
-  movements: Movements,
-  breaches: List<Breach>,  // In order of their first days, with :over_limit first on a tie.
+pub type Period {
+  pub readonly first_day: Date,
+  pub readonly last_day: Date,
+  pub readonly permit: Permit,
+  pub readonly most_waste: Peak,
+  pub readonly movements: Movements,
+  pub readonly breaches: List<Breach>,  // By their first days, with :over_limit first on a tie.
+  judged: Judged,
 }
+  // The yard was judged at the start of every day, and after every entry.
+  claim leaves_no_moment_out(@judged.moments, @permit, @first_day)
+  claim @closing_books().today == @last_day
+
+  claim lists_the_days_in_breach(@breaches, @judged.moments)
+  claim every row in @breaches {
+    row.is_borne_out_by(@judged.moments) and row.understates_none_of(@judged.moments)
+  }
+  claim are_in_order(@breaches)
+  claim is_peak(@most_waste, @judged.moments, @first_day)
+  claim spans(@movements, @judged.moments[0].books, @closing_books())
+
+// Only claims read this, and it isn't stored.
+type Judged { moments: ProofOnly<List<YardAt>> }
+
+// Periods are compared by their figures.
+Judged is Equal {
+  fn equals(self, _other: Judged) -> Bool { true }
+}
+
+pub Period is Equal
 
 // The most waste that was held at any moment, and the earliest day to reach it.
 pub data Peak { kg: Int, day: Date }
 
 // What the period's moments have shown so far.
 type Findings { most_waste: Peak, over_limit: Breaches, overdue: Breaches }
+  claim @over_limit.kind == :over_limit and @overdue.kind == :overdue
+  claim identical(@over_limit.moments, @overdue.moments)
 
 fn Findings.new(first_day: Date) -> Findings {
   Findings {
@@ -30,25 +54,115 @@ fn Findings.new(first_day: Date) -> Findings {
 }
 
 fn Findings.judge(edit self, meter: Gauge, occasion: Occasion) {
+  spec moment = YardAt { books: meter.books, occasion }
+  proved require every earlier in @moments() { earlier.books.today <= meter.books.today }
+  claim identical(@moments(), (old self).moments() + [moment])
+  claim every first_day: Date {
+    if is_peak(old @most_waste, (old self).moments(), first_day)
+        and first_day <= meter.books.today {
+      is_peak(@most_waste, @moments(), first_day)
+    }
+  }
+
   day = meter.books.today
   waste_kg = meter.waste_kg()
   if waste_kg > @most_waste.kg { @most_waste = Peak { kg: waste_kg, day } }
-  @over_limit.note(day, occasion, max(waste_kg - meter.books.permit.max_waste_kg, 0))
-  @overdue.note(day, occasion, meter.overdue_kg())
+  @over_limit.note(
+    day,
+    occasion,
+    max(waste_kg - meter.books.permit.max_waste_kg, 0),
+    proof_only(moment),
+  )
+  @overdue.note(day, occasion, meter.overdue_kg(), proof_only(moment))
+}
+
+fn Findings.rows(self) -> List<Breach> {
+  claim lists_the_days_in_breach(result, @moments())
+  claim every row in result {
+    row.is_borne_out_by(@moments()) and row.understates_none_of(@moments())
+  }
+
+  claim are_in_order(result)
+
+  // The sort is stable, so :over_limit stays first on a tie.
+  both = @over_limit.rows + @overdue.rows
+  prove every later in 0..both.size {
+    every earlier in 0..later { are_apart(both[earlier], both[later]) }
+  }
+
+  rows = both.sorted_by(row => row.from)
+  prove every row in rows { row.from <= row.to }
+  prove every later in 0..rows.size {
+    every earlier in 0..later {
+      rows[earlier].from <= rows[later].from
+        and (are_apart(rows[earlier], rows[later])
+          or (rows[earlier].from < rows[later].from and are_apart(rows[later], rows[earlier])))
+    }
+  }
+
+  prove every row in rows { @over_limit.rows.has(row) or @overdue.rows.has(row) }
+  prove every row in @over_limit.rows { rows.has(row) }
+  prove every row in @overdue.rows { rows.has(row) }
+  prove every row in rows {
+    row.is_borne_out_by(@moments()) and row.understates_none_of(@moments())
+  }
+
+  prove every moment in @moments() {
+    if moment.kg_in_breach(:over_limit) > 0 {
+      any row in rows { row.kind == :over_limit and row.covers(moment.books.today) }
+    }
+  }
+
+  prove every moment in @moments() {
+    if moment.kg_in_breach(:overdue) > 0 {
+      any row in rows { row.kind == :overdue and row.covers(moment.books.today) }
+    }
+  }
+
+  rows
 }
 
 // A period that's being worked out. Give it all of a log's entries, even those outside the period.
 pub type Account {
-  first_day: Date,
-  last_day: Date,
+  pub readonly first_day: Date,
+  pub readonly last_day: Date,
   next_day: Int,  // The number of the first day whose start hasn't been judged.
   meter: Gauge,
   movements: Movements,
   findings: Findings,
 }
+  claim @first_day <= @last_day and @next_day <= @last_day.day_number() + 1
+  claim is_peak(@findings.most_waste, @moments(), @first_day)
+  claim every moment in @moments() { moment.books.today.day_number() < @next_day }
+  claim @books_so_far().permit == @meter.books.permit
+  claim spans(
+    @movements,
+    if @moments().size == 0 { @meter.books } else { @moments()[0].books },
+    @books_so_far(),
+  )
+
+  // Before the period.
+  claim if @moments().size == 0 {
+    @next_day == @first_day.day_number()
+      and every (date, _) in @meter.books.recorded() { date < @first_day }
+  }
+
+  // From its start on.
+  claim if @moments().size > 0 {
+    leaves_no_moment_out(@moments(), @meter.books.permit, @first_day)
+      and @next_day == @books_so_far().today.day_number() + 1
+      and @first_day <= @books_so_far().today
+      and if @meter.books.today <= @last_day {
+        identical(@books_so_far(), @meter.books)
+      } else {
+        @books_so_far().today == @last_day
+      }
+  }
 
 pub fn Account.new(permit: Permit, first_day: Date, last_day: Date) -> Account {
   require first_day <= last_day
+  claim result.first_day == first_day and result.last_day == last_day
+  claim result.books_so_far().permit == permit and result.books_so_far().recorded().size == 0
 
   meter = Gauge.new(permit)
   Account {
@@ -62,6 +176,14 @@ pub fn Account.new(permit: Permit, first_day: Date, last_day: Date) -> Account {
 }
 
 pub fn Account.record(edit self, line: Int, date: Date, event: Event) fails Refusal {
+  spec was = (old self).books_so_far()
+  claim @first_day == old @first_day and @last_day == old @last_day
+  claim @books_so_far().permit == was.permit
+  claim if succeeds {
+    @books_so_far().recorded()
+      == if date <= @last_day { was.recorded() + [(date, event)] } else { was.recorded() }
+  }
+
   @start_days_until(min(date, @last_day))
   @meter.advance_to(date)
   @meter.record(event)
@@ -74,6 +196,10 @@ pub fn Account.record(edit self, line: Int, date: Date, event: Event) fails Refu
 }
 
 pub fn Account.close(take self) -> Period {
+  spec was = (old self).books_so_far()
+  claim result.first_day == old @first_day and result.last_day == old @last_day
+  claim result.permit == was.permit and result.closing_books().recorded() == was.recorded()
+
   @start_days_until(@last_day)
   Period {
     first_day: @first_day,
@@ -81,18 +207,111 @@ pub fn Account.close(take self) -> Period {
     permit: @meter.books.permit,
     most_waste: @findings.most_waste,
     movements: @movements,
-    breaches: (@findings.over_limit.rows + @findings.overdue.rows).sorted_by(row => row.from),
+    breaches: @findings.rows(),
+    judged: Judged { moments: @findings.overdue.moments },
   }
 }
 
 // Judges the start of each day that's still to come, up to and including `day`.
 fn Account.start_days_until(edit self, day: Date) {
-  while @next_day <= day.day_number() {
-    @meter.advance_to(Date.from_day_number(@next_day)) catch _ {
-      panic("a day starts before any of its entries, or any later one")
-    }
+  spec was = (old self).books_so_far()
+  proved require day <= @last_day
+  claim @first_day == old @first_day and @last_day == old @last_day
+  claim @next_day == max(old @next_day, day.day_number() + 1)
+  claim @books_so_far().permit == was.permit and @books_so_far().recorded() == was.recorded()
 
-    @findings.judge(@meter, :start_of_day)
-    @next_day += 1
+  while @next_day <= day.day_number() { @start_next_day() }
+}
+
+fn Account.start_next_day(edit self) {
+  spec was = (old self).books_so_far()
+  proved require @next_day <= @last_day.day_number()
+  claim @first_day == old @first_day and @last_day == old @last_day
+  claim @next_day == old @next_day + 1
+  claim @books_so_far().permit == was.permit and @books_so_far().recorded() == was.recorded()
+
+  @meter.advance_to(Date.from_day_number(@next_day)) catch _ {
+    panic("a day starts before any of its entries, or any later one")
   }
+
+  @findings.judge(@meter, :start_of_day)
+  @next_day += 1
+}
+
+// The claims above are in terms of these.
+
+spec fn Findings.moments(self) -> [YardAt] { @overdue.moments }
+
+spec fn Account.moments(self) -> [YardAt] { @findings.moments() }
+
+// The yard, without any entry from after the period.
+pub spec fn Account.books_so_far(self) -> Yard { @moments().last()?.books else @meter.books }
+
+pub spec fn Period.closing_books(self) -> Yard { @judged.moments[@judged.moments.size - 1].books }
+
+// The first moment is before any entry of the first day. Each other is one day or one entry later.
+spec fn leaves_no_moment_out(moments: [YardAt], permit: Permit, first_day: Date) -> Bool {
+  first = moments.first() else return false
+  first.occasion == :start_of_day
+    and first.books.today == first_day
+    and first.books.permit == permit
+    and (every (date, _) in first.books.recorded() { date < first_day })
+    and every at in 1..moments.size { comes_next(moments[at - 1].books, moments[at]) }
+}
+
+spec fn comes_next(was: Yard, now: YardAt) -> Bool {
+  today = now.books.today
+  match now.occasion {
+    :start_of_day =>
+      today.day_number() == was.today.day_number() + 1 and identical(now.books, was.on(today))
+    :line(_) => now.books.recorded().last() is some((_, event)) and now.books.follows(was, event)
+  }
+}
+
+// A day is listed under a kind of breach just when the permit was broken that way at some moment.
+spec fn lists_the_days_in_breach(rows: [Breach], moments: [YardAt]) -> Bool {
+  every kind: BreachKind {
+    every day: Date {
+      (any row in rows { row.kind == kind and row.covers(day) })
+        == any moment in moments { moment.books.today == day and moment.kg_in_breach(kind) > 0 }
+    }
+  }
+}
+
+// Two rows of one kind have a day between them, or they'd be one row.
+spec fn are_in_order(rows: [Breach]) -> Bool {
+  every later in 0..rows.size {
+    every earlier in 0..later {
+      spec a = rows[earlier]
+      spec b = rows[later]
+      if a.kind == b.kind {
+        a.to.day_number() + 1 < b.from.day_number()
+      } else {
+        a.from < b.from or (a.from == b.from and a.kind == :over_limit)
+      }
+    }
+  }
+}
+
+spec fn are_apart(a: Breach, b: Breach) -> Bool {
+  if a.kind == b.kind { a.to.day_number() + 1 < b.from.day_number() } else { a.kind == :over_limit }
+}
+
+spec fn is_peak(peak: Peak, moments: [YardAt], first_day: Date) -> Bool {
+  (every moment in moments {
+    moment.books.waste_kg() < peak.kg
+      or (moment.books.waste_kg() == peak.kg and moment.books.today >= peak.day)
+  })
+    and (peak == Peak { kg: 0, day: first_day } or any moment in moments {
+      moment.books.waste_kg() == peak.kg and moment.books.today == peak.day
+    })
+}
+
+// Whether the movements go from one yard's weights to the other's.
+spec fn spans(moved: Movements, start: Yard, end: Yard) -> Bool {
+  is_held(moved.opening, start) and is_held(moved.closing, end)
+}
+
+spec fn is_held(held: Split, books: Yard) -> Bool {
+  held.waste_kg == books.waste_kg() and held.product_kg == books.product_kg()
 }

@@ -114,6 +114,10 @@ pub spec fn Piles.kg_at(self, name: Str, batch: Batch) -> Int {
   if @by_name.get(name) is some(pile) { pile.stock.kg_of(batch) } else { 0 }
 }
 
+pub spec fn Piles.waste_kg_in(self, name: Str) -> Int {
+  if @is_product(name) { 0 } else { @kg_in(name) }
+}
+
 // How much of one pile arrived before a day, whether it's waste or not.
 pub spec fn Piles.kg_before(self, name: Str, day: Int) -> Int {
   if @by_name.get(name) is some(pile) { pile.stock.kg_before(day) } else { 0 }
