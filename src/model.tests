@@ -523,3 +523,17 @@ test "declaring piles refuses a tip on any other name, and changes nothing else"
   expect report.summary(logbook.replay(log, permit))
     == report.summary(logbook.replay(log_text(entries), permit))
 }
+
+test "a period ends as that day's report does, and the next one starts there" {
+  var rng = random.new(each(0..40))
+  log = log_text(random_entries(edit rng, 80))
+  for day in 0..25 {
+    books = logbook.replay_until(log, permit, date_of(day))
+    for_sale = books.for_sale().sum(name => books.piles.kg_in(name))
+    reported = Split { waste_kg: books.piles.waste_kg(), product_kg: for_sale }
+
+    ended = logbook.replay_period(log, permit, date_of(rng.below(day + 1)), date_of(day))
+    next = logbook.replay_period(log, permit, date_of(day + 1), date_of(30))
+    expect ended.movements.closing == reported and next.movements.opening == reported
+  }
+}
