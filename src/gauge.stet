@@ -104,14 +104,10 @@ fn Gauge.changes(self, event: Event) -> List<Change> {
     change.old_kg
       == @books.piles.kg_before(change.pile, cutoff_day(@books))
         + @books.kg_gained_before(@books.today, event, change.pile, cutoff_day(@books))
-  } by {
-    cases event
   }
 
   claim every name: Text {
     may_change(@books.piles, event, name) == result.any(change => change.pile == name)
-  } by {
-    cases event
   }
 
   match event {

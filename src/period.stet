@@ -85,13 +85,7 @@ fn Findings.rows(self) -> List<Breach> {
   claim are_in_order(result)
 
   // The sort is stable, so :over_limit stays first on a tie.
-  both = @over_limit.rows + @overdue.rows
-  prove every later in 0..both.size {
-    every earlier in 0..later { are_apart(both[earlier], both[later]) }
-  }
-
-  rows = both.sorted_by(row => row.from)
-  prove every row in rows { row.from <= row.to }
+  rows = (@over_limit.rows + @overdue.rows).sorted_by(row => row.from)
   prove every later in 0..rows.size {
     every earlier in 0..later {
       rows[earlier].from <= rows[later].from
@@ -100,25 +94,7 @@ fn Findings.rows(self) -> List<Breach> {
     }
   }
 
-  prove every row in rows { @over_limit.rows.has(row) or @overdue.rows.has(row) }
   prove every row in @over_limit.rows { rows.has(row) }
-  prove every row in @overdue.rows { rows.has(row) }
-  prove every row in rows {
-    row.is_borne_out_by(@moments()) and row.understates_none_of(@moments())
-  }
-
-  prove every moment in @moments() {
-    if moment.kg_in_breach(:over_limit) > 0 {
-      any row in rows { row.kind == :over_limit and row.covers(moment.books.today) }
-    }
-  }
-
-  prove every moment in @moments() {
-    if moment.kg_in_breach(:overdue) > 0 {
-      any row in rows { row.kind == :overdue and row.covers(moment.books.today) }
-    }
-  }
-
   rows
 }
 

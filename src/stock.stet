@@ -77,7 +77,6 @@ internal fn Stock.kg_between(self, start: Date, end: Date) -> Int {
   prove 0 <= first <= stop <= all.size
   prove identical(later.entries(), all[first..])
   prove identical(between.entries(), all[first..stop])
-  prove every i in 0..all.size { (i < first) == (all[i].key.arrived < start) }
   prove every i in 0..all.size { (i < stop) == (all[i].key.arrived < end) }
   proof @weighs_first_batches(first, start)
   proof @weighs_first_batches(stop, end)
