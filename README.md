@@ -164,17 +164,26 @@ These are proved of a log, whenever it's accepted:
 - The yard has recorded each entry once and in order. With `--on`, it has those up to the end of
   that day, and none from after it.
 
+These are proved of a period's values, whenever its log is accepted:
+- The yard is judged at the start of each of its days, and after each of its entries. A day is
+  listed under a kind of breach just when the permit was broken in that way at one of those moments.
+- Consecutive days of one kind make one row, and the rows are in order. Each has the worst of its
+  moments, and began at the first that was in breach. Most waste held is the most at any moment, on
+  the earliest day to reach it.
+- Each column adds up from start to end. The start is what the yard held after all the entries
+  before the first day, and the end is what it held after those up to the end of the last.
+
 These are proved of what the command prints, whenever it gets as far as an answer:
-- The answer is for the log that was read, the two limits and the day that was asked about.
+- The answer is for the log that was read, the two limits and the days that were asked about.
 - The gate's answer is right word for word. Its figure is the room on the pile that was named, and
   the command ends with 0 for yes and 1 for no. It's never for a pile that can't be tipped on.
 - The report and the gate both say OVERDUE just when some waste is, with its whole weight, however
   full the yard is.
 - The report says OVER THE LIMIT just when the waste is more than the limit, and by how much. Its
   other headlines are right, and its balance adds up.
-- The tables have a row for each pile, each part of a batch or each part that's overdue, with its
-  weight, its age, its status and what a sample at the lab could do to it. No result changes the
-  status of a pile that showed no sample at the lab.
+- The tables of `report` and `batches` have a row for each pile, each part of a batch or each part
+  that's overdue, with its weight, its age, its status and what a sample at the lab could do to it.
+  No result changes the status of a pile that showed no sample at the lab.
 
 The proofs stop at these, which are only tested:
 - That a whole log is accepted just when all of its lines are good, even those after the `--on` day.
@@ -182,13 +191,18 @@ The proofs stop at these, which are only tested:
 - The refusal of control characters, invisible ones and stray line breaks, that the gate's PILE
   means the same pile as it would in the log, and the wording and figures of every error.
 - The order in which batches are listed, and the tables' headings and layout.
+- Which row of a period a movement counts under, the line number in Began, and putting a period's
+  values into words. Also that `period` and `report`, which each replay the log, refuse the same
+  logs and end on the same weights.
 - Reading the options and the file, finding today's date, and `main`, which passes on the exit code
   or turns a failure into 2 or 3.
 
-The library and the printed answers are also compared with a model that follows each kilogram.
-Overflow, indexes and the library's internal preconditions are checked at run time, and the proofs
-say nothing about a run that fails such a check.
+The library, and what `report`, `batches` and `gate` print, are also compared with a model that
+follows each kilogram. Overflow, indexes and the library's internal preconditions are checked at run
+time, and the proofs say nothing about a run that fails such a check.
 
 A log of a million entries takes about a second and 100 MB, or up to two seconds and 700 MB if
 they're all loads that are still on site. An event takes longer the more batches it moves, and the
 more samples of that material still have no result. A result takes longer the more piles there are.
+A period takes up to about three times as long as a report, or a quarter of a second for ten years
+and 200,000 entries.
