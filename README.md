@@ -70,8 +70,8 @@ The period runs to the end of the `--on` day, or of today. The exit code is 0, b
 - **The yard is judged at the start of every day, and again after each entry.** So a morning over
   the limit counts, and so does waste that passes on its 91st day under a 90-day permit. A future
   `--on` shows when waste will go overdue if nothing is done.
-- **Consecutive days with one kind of breach make one row,** which is cut to the period. Worst is the
-  most that the yard was over by, or the most that was overdue at once. Began is the row's first
+- **Consecutive days with one kind of breach make one row,** which is cut to the period. Worst is
+  the most that the yard was over by, or the most that was overdue at once. Began is the row's first
   moment in breach.
 
 ## The log
