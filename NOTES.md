@@ -1,7 +1,11 @@
 # Notes
 
 ## Open questions about the spec
-None.
+- Is it right that a crushed load takes a passed pile off sale? The ticket that added crushed loads
+  says that a pile's "status stays as it was", but its examples are all waste. On product, that
+  would sell untested material, against SPEC.md and rule 3. So the pile becomes `waste, untested`,
+  even if the load is the yard's own road base coming back. Likewise, by rule 4, a sample that was
+  taken before the load came can no longer pass the pile.
 
 ## Rules that must always hold
 1. No kilogram appears or vanishes. All that came in is in a pile, was sold or was sent away.
@@ -20,6 +24,9 @@ None.
     moment of it, however briefly.
 12. Each column of a period adds up from start to end, to the kilogram. The end agrees with that
     day's report, and is the start of the period that follows.
+13. A crushed load never stops a pile from being sampled.
+14. For as long as it's waste, a crushed load counts toward both of the permit's limits, timed from
+    the day that it arrived.
 
 ## Other rules
 - A load that broke the permit is still recorded, and the report shows how far over the yard is on
@@ -42,10 +49,10 @@ None.
 - A pile has one status, which is that of its worst part: not crushed, failed, untested, product.
 - Passed material that's mixed with waste is waste again, since it can't be unmixed. Its batches are
   timed from their delivery, so old product can be overdue at once.
-- A pile with uncrushed rubble in it can't be sampled, even if it was a passed pile that one load
-  was tipped on.
+- A pile with uncrushed rubble in it can't be sampled, even if it was a passed pile that one load of
+  rubble was tipped on.
 - A pile that failed may be sampled again, but it isn't listed as needing a sample until it has been
-  crushed again.
+  crushed again. A crushed load that's tipped on it doesn't count as that.
 - Whatever comes out of the crusher is untested, even if it was product. To crush a pile where it
   lies, crush all of it onto itself in one line.
 - Material that's moved takes its pile's status and its outstanding samples with it.
