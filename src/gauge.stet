@@ -111,7 +111,7 @@ fn Gauge.changes(self, event: Event) -> List<Change> {
   }
 
   match event {
-    :load(_, pile, _) => [@change(pile, 0)]
+    :load(_, pile, _) | :load_crushed(_, pile, _) => [@change(pile, 0)]
     :crush(source, target, kg) | :move(source, target, kg) => {
       if source == target { return [@change(source, 0)] }
       moved = @old_kg_drawn(source, kg)
@@ -231,8 +231,8 @@ spec fn cutoff_day(books: Yard) -> Int {
 
 spec fn may_change(piles: Piles, event: Event, name: Text) -> Bool {
   match event {
-    :load(_, pile, _) | :sell(pile, _) | :dispose(pile, _) | :dispose_ticket(pile, _, _) =>
-      pile == name
+    :load(_, pile, _) | :load_crushed(_, pile, _) => pile == name
+    :sell(pile, _) | :dispose(pile, _) | :dispose_ticket(pile, _, _) => pile == name
     :crush(source, target, _) | :move(source, target, _) => source == name or target == name
     :lab_result(sample, _) => piles.is_touched(name, sample)
     :sample(_, _) | :declare(_) => false

@@ -36,6 +36,13 @@ test "another project can declare piles, and send a load back" {
   expect books.piles.holdings().map(held => "{held.batch.ticket} {held.kg}") == ["T1 600"]
 }
 
+test "another project can record a load that arrives crushed" {
+  var books = Yard.new(permit)
+  books.record(day, :load_crushed("T7", "type1", 18_400))
+  expect books.needs_sampling() == ["type1"]
+  expect books == rubble.replay("2027-01-04 load T7 type1 18400 crushed", permit)
+}
+
 test "another project can replay a log, and is told of a bad line" {
   log = "2027-01-04 load T1 a 600\n2027-01-06 load T2 a 300\n"
   expect rubble.replay(log, permit).delivered_kg == 900

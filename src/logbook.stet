@@ -19,7 +19,7 @@ pub type Problem =
   | refused(Refusal)
 
 pub table Keyword | operands: Str {
-  load            | "TICKET PILE KG"
+  load            | "TICKET PILE KG [crushed]"
   crush           | "FROM TO KG"
   move            | "FROM TO KG"
   sample          | "SAMPLE PILE"
@@ -211,6 +211,7 @@ fn parse_event(keyword: Keyword, operands: [Str]) -> Event fails Problem {
 
   match (keyword, operands) {
     (:load, [ticket, pile, kg]) => :load(ticket, pile, parse_weight(kg))
+    (:load, [ticket, pile, kg, "crushed"]) => :load_crushed(ticket, pile, parse_weight(kg))
     (:crush, [source, target, kg]) => :crush(source, target, parse_weight(kg))
     (:move, [source, target, kg]) => :move(source, target, parse_weight(kg))
     (:sample, [sample, pile]) => :sample(sample, pile)
@@ -280,6 +281,10 @@ spec fn spells(words: [[u8]], date: Date, event: Event) -> Bool {
 spec fn spells_event(verb: [u8], rest: [[u8]], event: Event) -> Bool {
   match event {
     :load(ticket, pile, kg) => verb == "load" and are_names_and_weight(rest, [ticket, pile], kg)
+    :load_crushed(ticket, pile, kg) => verb == "load"
+      and rest.size == 4
+      and are_names_and_weight(rest[..3], [ticket, pile], kg)
+      and rest[3] == "crushed"
     :crush(source, target, kg) =>
       verb == "crush" and are_names_and_weight(rest, [source, target], kg)
     :move(source, target, kg) => verb == "move" and are_names_and_weight(rest, [source, target], kg)

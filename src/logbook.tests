@@ -12,6 +12,10 @@ fn complaint(log: Str) -> Text {
 test "each kind of line is read" {
   (words, event) = each(
     ("load T1 intake 600", Event.load("T1", "intake", 600)),
+    ("load T1 intake 600 crushed", Event.load_crushed("T1", "intake", 600)),
+    ("load T1 intake 600 #crushed", Event.load("T1", "intake", 600)),
+    ("load crushed crushed 600", Event.load("crushed", "crushed", 600)),
+    ("load crushed crushed 600 crushed", Event.load_crushed("crushed", "crushed", 600)),
     ("crush intake fines 500", Event.crush("intake", "fines", 500)),
     ("move fines bay#2 400", Event.move("fines", "bay#2", 400)),
     ("sample S1 Süd", Event.sample("S1", "Süd")),
@@ -84,10 +88,18 @@ test "a bad line is named, with its reason" {
       + " pile"
 }
 
+test "only the word crushed can follow a load's weight" {
+  ending = each("1 Crushed", "1 crush", "1 rubble", "1 crushed crushed", "1 x crushed", "18 400")
+  expect complaint("2027-01-04 load T1 a {ending}")
+    == "line 1: expected DATE load TICKET PILE KG [crushed]"
+}
+
 test "a name that's reused, or a sample that can't be taken, is refused with the reason" {
   (words, reason) = each(
     ("load T1 a 1", "ticket T1 has already been used"),
     ("load T2 a 9223372036854775807", "the total delivered is too large to count"),
+    ("load T1 a 1 crushed", "ticket T1 has already been used"),
+    ("load T2 a 9223372036854775807 crushed", "the total delivered is too large to count"),
     ("sample S4 a", "pile a has uncrushed rubble in it, so it can't be sampled"),
     ("sample S1 b", "sample S1 has already been taken"),
     ("sample S2 b", "sample S2 has already been taken"),
@@ -104,7 +116,7 @@ test "a name that's reused, or a sample that can't be taken, is refused with the
 
 test "a weight is a whole number of kilograms above zero" {
   word = each("0", "-5", "18.400", "18,400", "18t", "9223372036854775808")
-  expect parse_line("2027-01-04 load T1 a {word}") fails :bad_weight(_)
+  expect parse_line("2027-01-04 load T1 a {word} {each("", "crushed")}") fails :bad_weight(_)
 }
 
 const two_loads = "2027-01-04 load T1 a 600\n2027-01-06 load T2 a 300\n"
@@ -154,6 +166,7 @@ test "a line with a character that leaves no mark is refused, or means what it s
   words = each(
     "load _T1 a 1",
     "load T1 a_ 1",
+    "load T1 a 1 crushed_",
     "crush _a b 1",
     "move a b_ 1",
     "sample S1_ a",
@@ -180,6 +193,7 @@ test "a name can be in any script, and a comment can have invisible characters" 
 test "an entry of any kind counts from its own day, and not from the day before" {
   words = each(
     "load T2 a 1",
+    "load T2 a 1 crushed",
     "crush a c 1",
     "move b c 1",
     "sample S4 c",
@@ -233,7 +247,14 @@ test "a bad line of any kind stops the replay, whichever day is asked about" {
 }
 
 test "a tip on an undeclared pile stops the replay, whichever day is asked about" {
-  words = each("load T2 b 1", "crush a b 1", "move a b 1", "crush b b 500", "move d b 1")
+  words = each(
+    "load T2 b 1",
+    "load T2 b 1 crushed",
+    "crush a b 1",
+    "move a b 1",
+    "crush b b 500",
+    "move d b 1",
+  )
   log = "{awaiting_result}\n2027-01-05 pile a\n2027-01-06 {words}\n2027-01-06 pile b"
   expect replay_until(log, permit, january(each(3..=7))) fails BadLine {
     number: 9,

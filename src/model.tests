@@ -46,10 +46,11 @@ fn Model.is_closed(self, pile: Str) -> Bool { @declared.size > 0 and not @declar
 // Returns whether the event can happen.
 fn Model.apply(edit self, event: Event) -> Bool {
   match event {
-    :load(_, pile, kg) => {
+    :load(_, pile, kg) | :load_crushed(_, pile, kg) => {
       if @is_closed(pile) { return false }
       @loads += 1
-      @kilos.grow_by(kg, Kilo { load: @loads, arrived: @day, pile })
+      is_crushed = event is :load_crushed(_, _, _)
+      @kilos.grow_by(kg, Kilo { load: @loads, arrived: @day, pile, is_crushed })
     }
     :crush(source, target, kg) => {
       if @is_closed(target) or not @shift(source, "crusher", kg) { return false }
@@ -178,6 +179,7 @@ fn Model.random_event(self, edit rng: random.Rng, step: Int) -> Event {
   if rng.below(if @is_closed(target) { 3 } else { 80 }) == 0 { return :declare(target) }
 
   match rng.below(13) {
+    0 if rng.below(3) == 0 => :load_crushed("T{@loads + 1}", target, 1 + rng.below(8))
     0 => :load("T{@loads + 1}", target, 1 + rng.below(8))
     1 | 2 => :crush(source, target, kg)
     3 | 4 => :move(source, target, kg)
@@ -230,6 +232,7 @@ test "the running totals agree with the model after every event and every wait" 
 fn log_words(event: Event) -> Text {
   match event {
     :load(ticket, pile, kg) => "load {ticket} {pile} {kg}"
+    :load_crushed(ticket, pile, kg) => "load {ticket} {pile} {kg} crushed"
     :crush(source, target, kg) => "crush {source} {target} {kg}"
     :move(source, target, kg) => "move {source} {target} {kg}"
     :sample(sample, pile) => "sample {sample} {pile}"
@@ -509,7 +512,10 @@ test "declaring piles refuses a tip on any other name, and changes nothing else"
     }
 
     line = "{date} {log_words(event)}\n"
-    if event is :load(_, target, _) | :crush(_, target, _) | :move(_, target, _)
+    if event is :load(_, target, _)
+          | :load_crushed(_, target, _)
+          | :crush(_, target, _)
+          | :move(_, target, _)
         and not (declared.is_empty() or declared.has(target)) {
       expect complaint("{log}{line}{date} pile {target}")
         == "line {log.lines().size + 1}: pile {target} hasn't been declared"

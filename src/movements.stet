@@ -33,7 +33,7 @@ internal fn Movements.count(edit self, event: Event, held: Split) {
 
   product_lost = @closing.product_kg - held.product_kg
   match event {
-    :load(_, _, kg) => {
+    :load(_, _, kg) | :load_crushed(_, _, kg) => {
       @delivered_kg += kg
       @back_to_waste_kg += product_lost
     }
@@ -55,7 +55,7 @@ pub spec fn can_follow(was: Split, event: Event, now: Split) -> Bool {
   waste_gain = now.waste_kg - was.waste_kg
   gain = waste_gain + now.product_kg - was.product_kg
   match event {
-    :load(_, _, kg) => gain == kg
+    :load(_, _, kg) | :load_crushed(_, _, kg) => gain == kg
     :crush(_, _, _) | :move(_, _, _) | :lab_result(_, _) => gain == 0
     :sell(_, kg) => gain == -kg and waste_gain == 0
     :dispose(_, kg) | :dispose_ticket(_, kg, _) => gain == -kg

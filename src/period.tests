@@ -29,6 +29,7 @@ test "product counts as back to waste however it's spoiled" {
     ("move type1 intake 10", 10),
     ("move intake bay2 10", 200),
     ("load T2 bay2 10", 200),
+    ("load T2 bay2 10 crushed", 200),
     ("move type1 bay2 10", 0),
     ("move type1 type1 10", 0),
     ("crush intake fines 10", 0),

@@ -37,6 +37,11 @@ pub fn Quality.of_rubble() -> Quality {
   Quality { status: :rubble, covered_by: Set(), touched_by: Set() }
 }
 
+// Nothing is known about material that was crushed elsewhere.
+pub fn Quality.of_untested() -> Quality {
+  Quality { status: :untested, covered_by: Set(), touched_by: Set() }
+}
+
 // Crushing changes the material, so no earlier pass speaks for it. It doesn't clean the material,
 // so a fail that's still to come does.
 pub fn Quality.crush(edit self) {

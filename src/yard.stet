@@ -11,6 +11,7 @@ pub data Permit { max_waste_kg: Kg, max_days: Days }
 
 pub type Event =
   | load(ticket: Text, pile: Text, kg: Weight)
+  | load_crushed(ticket: Text, pile: Text, kg: Weight)  // It needs no crushing, but is untested.
   | crush(source: Text, target: Text, kg: Weight)
   | move(source: Text, target: Text, kg: Weight)
   | sample(sample: Text, pile: Text)
@@ -136,7 +137,7 @@ pub fn Yard.record(edit self, date: Date, event: Event) fails Refusal {
   }
 
   // A load is recorded even if it breaks the permit, so the books never hide one.
-  claim if event is :load(ticket, pile, kg) {
+  claim if event is :load(ticket, pile, kg) | :load_crushed(ticket, pile, kg) {
     succeeds
       == (date >= old @today
         and (old self).may_tip_on(pile)
@@ -175,7 +176,8 @@ pub fn Yard.record(edit self, date: Date, event: Event) fails Refusal {
   claim if succeeds {
     every ticket: Text {
       @tickets.has(ticket)
-        == ((old @tickets).has(ticket) or (event is :load(used, _, _) and used == ticket))
+        == ((old @tickets).has(ticket)
+          or (event is :load(used, _, _) | :load_crushed(used, _, _) and used == ticket))
     }
   }
 
@@ -190,7 +192,8 @@ pub fn Yard.record(edit self, date: Date, event: Event) fails Refusal {
   }
 
   claim @delivered_kg
-    == old @delivered_kg + if succeeds and event is :load(_, _, kg) { kg } else { 0 }
+    == old @delivered_kg
+      + if succeeds and event is :load(_, _, kg) | :load_crushed(_, _, kg) { kg } else { 0 }
   claim @disposed_kg
     == old @disposed_kg
       + if succeeds and event is :dispose(_, kg) | :dispose_ticket(_, kg, _) { kg } else { 0 }
@@ -211,7 +214,7 @@ pub fn Yard.record(edit self, date: Date, event: Event) fails Refusal {
     every batch: Batch {
       spec gain = @piles.kg_of(batch) - (old @piles).kg_of(batch)
       match event {
-        :load(ticket, _, kg) =>
+        :load(ticket, _, kg) | :load_crushed(ticket, _, kg) =>
           gain == 0 or (gain == kg and batch.ticket == ticket and batch.arrived == date)
         :sell(_, _) | :dispose(_, _) | :dispose_ticket(_, _, _) => gain <= 0
         else => gain == 0
@@ -267,17 +270,21 @@ pub fn Yard.record(edit self, date: Date, event: Event) fails Refusal {
   }
 
   // The gate allows just those loads that leave the yard within its limit.
-  claim if succeeds and event is :load(_, pile, kg) {
+  claim if succeeds and event is :load(_, pile, kg) | :load_crushed(_, pile, kg) {
     (old self).may_accept(kg, pile) == (@piles.waste_kg() <= @permit.max_waste_kg)
   }
 
   if date < @today { fail :out_of_order(@today) }
-  if event is :load(_, target, _) | :crush(_, target, _) | :move(_, target, _) {
+  if event is :load(_, target, _)
+      | :load_crushed(_, target, _)
+      | :crush(_, target, _)
+      | :move(_, target, _) {
     if not @may_tip_on(target) { fail :not_declared(target) }
   }
 
   match event {
-    :load(ticket, pile, kg) => @receive(date, ticket, pile, kg)
+    :load(ticket, pile, kg) => @receive(date, ticket, pile, kg, Quality.of_rubble())
+    :load_crushed(ticket, pile, kg) => @receive(date, ticket, pile, kg, Quality.of_untested())
     :crush(source, target, kg) => {
       @check_holds(source, kg)
       var output = @piles.draw(source, kg)
@@ -439,7 +446,8 @@ pub spec fn Yard.room_for(self, pile: Str?) -> Int {
 
 spec fn kg_tipped(event: Event, name: Text) -> Int {
   match event {
-    :load(_, target, kg) | :crush(_, target, kg) | :move(_, target, kg) if target == name => kg
+    :load(_, target, kg) | :load_crushed(_, target, kg) if target == name => kg
+    :crush(_, target, kg) | :move(_, target, kg) if target == name => kg
     else => 0
   }
 }
@@ -477,7 +485,8 @@ spec fn oldest_left_first(was: Piles, name: Text, now: Piles) -> Bool {
 // What an event adds to the part of a pile that arrived before a day.
 pub spec fn Yard.kg_gained_before(self, date: Date, event: Event, name: Text, day: Int) -> Int {
   match event {
-    :load(_, target, kg) if target == name and date.day_number() < day => kg
+    :load(_, target, kg) | :load_crushed(_, target, kg)
+      if target == name and date.day_number() < day => kg
     :crush(source, target, kg) | :move(source, target, kg) => {
       moved = min(kg, @piles.kg_before(source, day))
       (if target == name { moved } else { 0 }) - (if source == name { moved } else { 0 })
@@ -498,7 +507,8 @@ pub spec fn Yard.kg_gained_before(self, date: Date, event: Event, name: Text, da
 spec fn product_has_passed(was: Piles, event: Event, now: Piles) -> Bool {
   every name: Text {
     now.is_product(name) == match event {
-      :load(_, target, _) | :crush(_, target, _) if target == name => false
+      :load(_, target, _) | :load_crushed(_, target, _) | :crush(_, target, _) if target == name =>
+        false
       :move(source, target, _) if target == name =>
         was.is_product(source) and (was.is_product(name) or was.kg_in(name) == 0)
       :lab_result(sample, :passed) => was.is_product(name) or was.is_covered(name, sample)
@@ -515,7 +525,8 @@ spec fn cover_is_complete(was: Piles, event: Event, now: Piles) -> Bool {
     every sample: Text {
       now.is_covered(name, sample) == match event {
         :sample(taken, pile) if taken == sample and pile == name => true
-        :load(_, target, _) | :crush(_, target, _) if target == name => false
+        :load(_, target, _) | :load_crushed(_, target, _) | :crush(_, target, _)
+          if target == name => false
         :move(source, target, _) if target == name =>
           was.is_covered(source, sample) and (was.is_covered(name, sample) or was.kg_in(name) == 0)
         :lab_result(reported, _) if reported == sample => false
@@ -537,7 +548,8 @@ spec fn status_is_worst_part(was: Piles, event: Event, now: Piles) -> Bool {
 
     now.grade_of(name) == match event {
       :load(_, target, _) if target == name => grade(:rubble)
-      :crush(_, target, _) if target == name => min(left, grade(:untested))
+      :load_crushed(_, target, _) | :crush(_, target, _) if target == name =>
+        min(left, grade(:untested))
       :move(source, target, _) if target == name => min(left, was.grade_of(source))
       :lab_result(sample, verdict) => was.grade_after_result(name, sample, verdict)
       else => left
@@ -560,7 +572,8 @@ spec fn samples_follow_material(was: Piles, event: Event, now: Piles) -> Bool {
   }
 }
 
-fn Yard.receive(edit self, date: Date, ticket: Str, pile: Str, kg: Weight) fails Refusal {
+fn Yard.receive(edit self, date: Date, ticket: Str, pile: Str, kg: Weight, take known: Quality)
+    fails Refusal {
   claim every name: Text {
     every batch: Batch { @piles.kg_at(name, batch) >= (old @piles).kg_at(name, batch) }
   }
@@ -584,7 +597,7 @@ fn Yard.receive(edit self, date: Date, ticket: Str, pile: Str, kg: Weight) fails
   number = @tickets.size
   var load = Stock.empty()
   load.add(Batch { arrived: date, number, ticket }, kg)
-  @piles.tip(pile, Pile { stock: load, quality: Quality.of_rubble() })
+  @piles.tip(pile, Pile { stock: load, quality: known })
   @tickets[ticket] = Arrival { date, number }
 }
 

@@ -73,6 +73,51 @@ test "adding untested material to a passed pile blocks sales until it passes aga
   expect yard.sold_kg == 200
 }
 
+test "a crushed load starts an untested pile, and leaves a pile of waste with the status it had" {
+  var yard = yard_with_rubble()
+  yard.record(january(6), :crush("intake", "fines", 100))
+  yard.record(january(6), :crush("intake", "type1", 200))
+  yard.record(january(6), :sample("S1", "fines"))
+  yard.record(january(7), :lab_result("S1", :failed))
+
+  (pile, expected) = each(
+    ("bay", "untested T3@8=50"),
+    ("type1", "untested T1@4=200 T3@8=50"),
+    ("fines", "failed T1@4=100 T3@8=50"),
+    ("intake", "rubble T1@4=300 T2@5=400 T3@8=50"),
+  )
+
+  yard.record(january(8), :load_crushed("T3", pile, 50))
+  expect yard.describe(pile) == expected
+  if pile == "intake" {
+    expect yard.record(january(8), :sample("S2", pile)) fails :not_crushed("intake")
+  } else {
+    expect yard.record(january(8), :sample("S2", pile)) succeeds
+  }
+}
+
+test "a crushed load takes a passed pile off sale until it passes again, with no crushing" {
+  var yard = yard_with_product()
+  yard.record(january(8), :load_crushed("T3", "type1", 1))
+  expect yard.record(january(8), :sell("type1", 1)) fails :still_waste("type1")
+  expect yard.needs_sampling() == ["type1"]
+  yard.record(january(8), :sample("S2", "type1"))
+  yard.record(january(9), :lab_result("S2", :passed))
+  expect yard.describe("type1") == "product T1@4=600 T3@8=1"
+}
+
+test "a sample from before a crushed load can fail its pile, but can't pass it" {
+  var yard = yard_with_rubble()
+  yard.record(january(6), :crush("intake", "type1", 600))
+  yard.record(january(6), :sample("S1", "type1"))
+  yard.record(january(7), :load_crushed("T3", "type1", 1))
+  expect yard.needs_sampling() == ["type1"]
+
+  (verdict, status) = each((Verdict.passed, "untested"), (Verdict.failed, "failed"))
+  yard.record(january(8), :lab_result("S1", verdict))
+  expect yard.describe("type1") == "{status} T1@4=600 T3@7=1"
+}
+
 test "taking a bad load off a passed pile doesn't restore the pass, or lose its sample" {
   var yard = yard_with_product()
   yard.record(january(8), :sample("S2", "type1"))
@@ -174,4 +219,14 @@ test "product is never overdue, but is timed from its delivery if it becomes was
   expect yard.overdue_summary() == ["T2 intake 400"]
   yard.record(yard.today, :load("T3", "type1", 1))
   expect yard.overdue_summary() == ["T1 type1 600", "T2 intake 400"]
+}
+
+test "a crushed load counts toward both limits, and is timed from its own arrival" {
+  var yard = yard_with_product()
+  yard.record(january(8), :load_crushed("T3", "type1", 50))
+  expect yard.gate_room() == 450
+  yard.advance_to(january(18))
+  expect yard.overdue_summary() == ["T1 type1 600", "T2 intake 400"]
+  yard.advance_to(january(19))
+  expect yard.overdue_summary() == ["T1 type1 600", "T2 intake 400", "T3 type1 50"]
 }
