@@ -647,6 +647,178 @@ test "a period runs to the end of today, in the local time zone" with scenarios 
   })
 }
 
+test "a crushed load on bare ground needs a sample" with scenarios {
+  log = "2027-01-04 load T7 type1 18400 crushed"
+
+  stdout = """
+    Yard on 2027-01-05
+    Waste held:      18,400 kg of 60,000 kg
+    Gate can accept: 41,600 kg
+    May be sold:     nothing
+    Needs sampling:  type1
+
+    Pile      Weight  Oldest  Status
+    type1  18,400 kg   1 day  waste, untested
+
+    Delivered 18,400 kg = on site 18,400 kg + sold 0 kg + disposed of 0 kg
+
+    """
+
+  with_tool(() => {
+    expect run_command("report - {limits} --on 2027-01-05", input: log) == CommandResult { stdout }
+  })
+}
+
+test "a crushed load is sampled and sold with the pile that it joins" with scenarios {
+  log = """
+    2027-01-04 load T1 intake 20000
+    2027-01-05 crush intake type1 12000
+    2027-01-06 load T2 type1 9000 crushed
+    2027-01-06 sample S1 type1
+    2027-01-08 result S1 pass
+    2027-01-11 sell type1 15000
+    """
+
+  stdout = """
+    Batch  Arrived        Age    Weight  Pile    Status
+    T1     2027-01-04  7 days  8,000 kg  intake  waste, not crushed
+    T2     2027-01-06  5 days  6,000 kg  type1   product
+
+    """
+
+  with_tool(() => {
+    expect run_command("batches - {limits} --on 2027-01-11", input: log) == CommandResult { stdout }
+  })
+}
+
+test "a crushed load leaves each pile of waste with the status it had" with scenarios {
+  log = """
+    2027-01-04 load T1 intake 30000
+    2027-01-05 crush intake fines 8000
+    2027-01-05 crush intake type1 10000
+    2027-01-05 sample S1 fines
+    2027-01-07 result S1 fail
+    2027-01-08 load T2 intake 1000 crushed
+    2027-01-08 load T3 fines 2000 crushed
+    2027-01-08 load T4 type1 3000 crushed
+    2027-01-11 dispose type1 500 T4
+    """
+
+  stdout = """
+    Yard on 2027-01-11
+    Waste held:      35,500 kg of 60,000 kg
+    Gate can accept: 24,500 kg
+    May be sold:     nothing
+    Needs sampling:  type1
+
+    Pile       Weight  Oldest  Status
+    fines   10,000 kg  7 days  waste, failed
+    intake  13,000 kg  7 days  waste, not crushed
+    type1   12,500 kg  7 days  waste, untested
+
+    Delivered 36,000 kg = on site 35,500 kg + sold 0 kg + disposed of 500 kg
+
+    """
+
+  with_tool(() => {
+    expect run_command("report - {limits} --on 2027-01-11", input: log) == CommandResult { stdout }
+  })
+}
+
+test "a period counts crushed loads as delivered, and toward both limits" with scenarios {
+  log = """
+    2026-10-01 load T1 type1 18000 crushed
+    2026-12-30 load T2 type1 45000 crushed
+    2026-12-30 sample S1 type1
+    2027-01-04 result S1 pass
+    2027-01-05 sell type1 20000
+    """
+
+  stdout = """
+    Yard from 2026-12-01 to 2027-01-05
+    Most waste held: 63,000 kg of 60,000 kg, on 2026-12-30
+
+    Movement            Waste     Product
+    At the start    18,000 kg        0 kg
+    Delivered      +45,000 kg        0 kg
+    Passed         -63,000 kg  +63,000 kg
+    Back to waste        0 kg        0 kg
+    Sold                 0 kg  -20,000 kg
+    Disposed of          0 kg        0 kg
+    At the end           0 kg   43,000 kg
+
+    Breach      From        To              Worst  Began
+    over limit  2026-12-30  2027-01-04   3,000 kg  line 2
+    overdue     2026-12-31  2027-01-04  18,000 kg  start of day
+
+    """
+
+  with_tool(() => {
+    expect run_command("period - 2026-12-01 {limits} --on 2027-01-05", input: log)
+      == CommandResult { stdout }
+  })
+}
+
+test "the gate counts a crushed load as waste, and warns when it's overdue" with scenarios {
+  log = "2026-10-01 load T1 type1 18000 crushed"
+
+  stdout = """
+    No: there's room for 42,000 kg on type1
+    OVERDUE: 18,000 kg of waste has been held for more than 90 days
+
+    """
+
+  with_tool(() => {
+    expect run_command("gate - 42001 type1 {limits} --on 2026-12-31", input: log)
+      == CommandResult { exit_code: 1, stdout }
+  })
+}
+
+test "a ticket, a pile or a comment can still say crushed" with scenarios {
+  log = """
+    2027-01-04 load crushed crushed 5000
+    2027-01-04 load T2 bay2 6000 # crushed
+    2027-01-04 load T3 bay3 7000 crushed # from the depot job
+    """
+
+  stdout = """
+    Batch    Arrived        Age    Weight  Pile     Status
+    crushed  2027-01-04  0 days  5,000 kg  crushed  waste, not crushed
+    T2       2027-01-04  0 days  6,000 kg  bay2     waste, not crushed
+    T3       2027-01-04  0 days  7,000 kg  bay3     waste, untested
+
+    """
+
+  with_tool(() => {
+    expect run_command("batches - {limits} --on 2027-01-04", input: log) == CommandResult { stdout }
+  })
+}
+
+test "a slip in the word crushed is refused, and the message shows the form" with scenarios {
+  log = """
+    2027-01-04 load T1 type1 18400 crushed
+    2027-01-05 load T2 type1 9000 Crushed
+    """
+
+  with_tool(() => {
+    expect run_command("report - {limits} --on 2027-01-05", input: log)
+      == refusal("line 2: expected DATE load TICKET PILE KG [crushed]")
+  })
+}
+
+test "a crushed load can't be tipped on a pile that wasn't declared" with scenarios {
+  log = """
+    2027-01-04 pile type1
+    2027-01-04 load T1 type1 18400 crushed
+    2027-01-05 load T2 Type1 9000 crushed
+    """
+
+  with_tool(() => {
+    expect run_command("report - {limits} --on 2027-01-05", input: log)
+      == refusal("line 3: pile Type1 hasn't been declared")
+  })
+}
+
 test "a reader that goes away ends the tool with 141" with scenarios {
   with_tool(() => {
     process = start_command("report yard.log {limits}")

@@ -43,6 +43,24 @@ awk 'BEGIN {
 ask report log
 expect_line 'Delivered 10,000,000,000 kg = on site 5,000,000,000 kg + sold 0 kg + disposed of 5,000,000,000 kg'
 
+# A million more: each of 250,000 crushed loads joins one pile, which passes again and is sold from.
+# One last load then turns what's left back into waste.
+awk 'BEGIN {
+  for (i = 0; i < 250000; i++) {
+    print "2025-01-01 load T" i " type1 20000 crushed"
+    print "2025-01-01 sample S" i " type1"
+    print "2025-01-01 result S" i " pass"
+    print "2025-01-01 sell type1 10000"
+  }
+  print "2027-01-01 load last type1 1 crushed"
+}' > log
+
+ask report log
+expect_line 'Needs sampling:  type1'
+expect_line 'OVERDUE: 2,500,000,000 kg of waste has been held for more than 365 days'
+ask period log 2025-01-01
+expect_line 'overdue  2027-01-01  2027-01-01  2,500,000,000 kg  line 1000001'
+
 # The heaviest total that can be counted.
 printf '2027-01-01 load A a 9223372036854775806\n2027-01-01 load B b 1\n2027-01-01 move b a 1\n' > log
 ask report log
