@@ -147,9 +147,10 @@ pub fn Yard.record(edit self, date: Date, event: Event) fails Refusal {
 
   // Any pile that has all been crushed can be sampled, and each sample gets one result.
   claim if event is :sample(sample, pile) {
-    spec is_crushed =
-      (old @piles).by_name.get(pile) is some(found) and found.quality.status != :rubble
-    succeeds == (date >= old @today and is_crushed and not (old @samples).has(sample))
+    succeeds
+      == (date >= old @today
+        and can_be_sampled(old @piles, pile)
+        and not (old @samples).has(sample))
   }
 
   claim if event is :lab_result(sample, _) {
@@ -272,6 +273,20 @@ pub fn Yard.record(edit self, date: Date, event: Event) fails Refusal {
   // The gate allows just those loads that leave the yard within its limit.
   claim if succeeds and event is :load(_, pile, kg) | :load_crushed(_, pile, kg) {
     (old self).may_accept(kg, pile) == (@piles.waste_kg() <= @permit.max_waste_kg)
+  }
+
+  // A crushed load never stops a pile from being sampled, and a pile that it starts can be.
+  claim if succeeds and event is :load_crushed(_, pile, _) {
+    every name: Text {
+      can_be_sampled(@piles, name)
+        == (can_be_sampled(old @piles, name) or (name == pile and (old @piles).kg_in(name) == 0))
+    }
+  }
+
+  // All of it counts as waste, in a batch whose clock starts that day.
+  claim if succeeds and event is :load_crushed(ticket, _, kg) {
+    spec batch = Batch { arrived: date, number: (old @tickets).size, ticket }
+    @waste_kg() >= (old self).waste_kg() + kg and @piles.waste_kg_of(batch) >= kg
   }
 
   if date < @today { fail :out_of_order(@today) }
@@ -442,6 +457,10 @@ pub spec fn Yard.room_for(self, pile: Str?) -> Int {
     })
 
   max(@permit.max_waste_kg - counted_kg, 0)
+}
+
+spec fn can_be_sampled(piles: Piles, name: Text) -> Bool {
+  piles.by_name.get(name) is some(pile) and pile.quality.status != :rubble
 }
 
 spec fn kg_tipped(event: Event, name: Text) -> Int {
