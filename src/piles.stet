@@ -289,6 +289,7 @@ pub fn Piles.take_sample(edit self, name: Str, sample: Str) {
 // The sampled material may be in any pile by now.
 pub fn Piles.apply_result(edit self, sample: Str, verdict: Verdict) {
   claim every name: Text { @kg_in(name) == (old self).kg_in(name) }
+  claim every batch: Batch { @kg_of(batch) == (old self).kg_of(batch) }
   claim every name: Text {
     every batch: Batch { @kg_at(name, batch) == (old self).kg_at(name, batch) }
   }

@@ -604,6 +604,12 @@ fn Yard.receive(edit self, date: Date, ticket: Str, pile: Str, kg: Weight, take 
     }
   }
 
+  claim if succeeds {
+    every sample: Text {
+      if @piles.is_covered(pile, sample) { (old known).covered_by.has(sample) }
+    }
+  }
+
   claim every name: Text {
     name == pile or identical(@piles.by_name.get(name), (old @piles.by_name).get(name))
   }
