@@ -81,6 +81,7 @@ are whole kilograms, and a word that starts with `#` begins a comment.
 | Line | What happened |
 |-|-|
 | `2027-01-04 load T1 intake 18400` | Rubble came in on ticket T1 and was tipped on `intake`. Each load is a batch |
+| `2027-01-04 load T7 type1 18400 crushed` | The same, but the load was already crushed |
 | `2027-01-05 crush intake type1 12000` | Some of `intake` went through the crusher onto `type1` |
 | `2027-01-05 move type1 bay2 4000` | Some of one pile was moved to another |
 | `2027-01-05 sample S1 type1` | Sample S1 was taken from `type1` |
@@ -92,6 +93,11 @@ are whole kilograms, and a word that starts with `#` begins a comment.
 
 A pile counts as waste until all of it has been crushed and a sample of it has passed. Adding
 anything but product to it makes all of it waste again. NOTES.md has the finer rules.
+
+**A crushed load is untested waste.** On bare ground it starts a pile that's ready for a sample, and
+a pile of waste keeps the status that it had. A passed pile becomes `waste, untested`, and is off
+sale until it passes again. A sample that was taken before the load came can't pass the pile, so
+take a new one.
 
 The oldest batches leave a pile first, unless a disposal names a ticket. **Name the ticket whenever
 you know which load left,** as when a bad one is sent back. Otherwise the books take off older waste
@@ -129,6 +135,7 @@ fn main() {
 `record` fails with a `Refusal` that says why. Call `advance_to(date)` before `overdue()`, since
 ages are counted to the latest date that the yard has been given.
 
+`:load_crushed(ticket, pile, kg)` is a load that arrives already crushed.
 `:dispose_ticket(pile, kg, ticket)` is a disposal that names its ticket, and `:declare(pile)`
 declares a pile. `may_tip_on(pile)` says whether a pile may be tipped on. Ask it beside `gate_room`
 or `may_accept`, which go by weight alone.
@@ -148,6 +155,8 @@ These are proved of the library, for every yard and event:
 - Product can be sold, and waste can't. Adding waste to a pile of product makes it waste, and it's
   only product again after a pass, or once it has been emptied and refilled with product.
 - A pile has the status of its worst part, and can't be sampled while it has uncrushed rubble in it.
+- A crushed load never stops a pile from being sampled, and leaves a pile of waste with the status
+  that it had. All of it counts as waste, in a batch that's dated the day that it arrived.
 - A pass only counts for a pile if all of it was there to be sampled. A fail makes waste of every
   pile that the sampled material has reached, and their other samples can no longer pass them.
 - Once piles are declared, nothing is tipped on any other name, and a declaration lasts.
