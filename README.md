@@ -149,50 +149,56 @@ These are proved of the library, for every yard and event:
   the weight that an event says, and its oldest batches leave first unless a ticket is named. A
   batch only leaves the pile that an event draws from, and only joins the one that it tips on.
 - A disposal that names a ticket is refused if the pile holds too little of it. It changes no other
-  batch's weight, age or place, nor the status or samples of what stays.
+  batch's weight, age or place, and what stays in the pile keeps its status and its samples.
 - Moving, crushing and testing leave the weight and arrival date of every batch as they were. The
   waste in a batch only goes down by a pass or a disposal.
 - Product can be sold, and waste can't. Adding waste to a pile of product makes it waste, and it's
   only product again after a pass, or once it has been emptied and refilled with product.
-- A pile has the status of its worst part, and can't be sampled while it has uncrushed rubble in it.
-- A crushed load never stops a pile from being sampled, and leaves a pile of waste with the status
-  that it had. All of it counts as waste, in a batch that's dated the day that it arrived.
+- When material is mixed, the pile takes the worse status. From worst to best, they are not crushed,
+  failed, untested and product. A pile that's not crushed can't be sampled.
+- A crushed load never stops a pile from being sampled. A pile of waste keeps its status, though an
+  earlier sample can no longer pass it. The whole load counts as waste, from the day it arrived.
 - A pass only counts for a pile if all of it was there to be sampled. A fail makes waste of every
-  pile that the sampled material has reached, and their other samples can no longer pass them.
+  pile that the sampled material has reached, and only a sample taken after that can pass them.
 - Once piles are declared, nothing is tipped on any other name, and a declaration lasts.
 - The gate allows just those loads that leave the yard within its weight limit, and its room is the
-  heaviest of them.
-- The overdue list has all the waste that's older than the permit allows, each part under its own
-  pile, and nothing else. The lists of batches, of what may be sold and of what needs sampling leave
-  nothing out either, and have nothing that doesn't belong.
+  heaviest of them. That's for a load tipped on the pile that you name, or, if you name none, on
+  waste or bare ground. It goes by weight alone, so a load that it allows can still turn old product
+  into overdue waste.
+- The overdue list has all the waste that's older than the permit allows, with the pile that it's
+  in, and nothing else. The lists of batches and of what may be sold are exact too.
+- A pile is listed as needing a sample just when it's untested and no sample at the lab could pass
+  it. So a failed pile isn't listed.
 - An event is only refused for the reasons in NOTES.md, for coming out of order, or for naming a
-  sample or a weight that isn't there. One that's refused changes nothing.
+  sample or a weight that isn't there. One that's refused changes nothing. The rules on what a name
+  may contain apply only to a log and to the gate's PILE, and `record` doesn't check them.
 
 These are proved of a log, whenever it's accepted:
 - Each line is read as the event that it spells out, up to its first word that starts with `#`.
 - The yard has recorded each entry once and in order. With `--on`, it has those up to the end of
   that day, and none from after it.
 
-These are proved of a period's values, whenever its log is accepted:
+These are proved of a period's figures before they're printed, whenever its log is accepted:
 - The yard is judged at the start of each of its days, and after each of its entries. A day is
   listed under a kind of breach just when the permit was broken in that way at one of those moments.
-- Consecutive days of one kind make one row, and the rows are in order. Each has the worst of its
-  moments, and began at the first that was in breach. Most waste held is the most at any moment, on
-  the earliest day to reach it.
+- Consecutive days with one kind of breach make one row, and the rows are in order. Worst is the
+  row's largest breach at any moment, and Began is its first moment in breach.
+- Most waste held is the most at any moment, on the earliest day to reach it.
 - Each column adds up from start to end. The start is what the yard held after all the entries
   before the first day, and the end is what it held after those up to the end of the last.
 
 These are proved of what the command prints, whenever it gets as far as an answer:
 - The answer is for the log that was read, the two limits and the days that were asked about.
 - The gate's answer is right word for word. Its figure is the room on the pile that was named, and
-  the command ends with 0 for yes and 1 for no. It's never for a pile that can't be tipped on.
-- The report and the gate both say OVERDUE just when some waste is, with its whole weight, however
-  full the yard is.
+  the command ends with 0 for yes and 1 for no. It never answers for an undeclared pile if any
+  pile has been declared.
+- The report and the gate both say OVERDUE just when some waste is overdue, and give its whole
+  weight, however full the yard is.
 - The report says OVER THE LIMIT just when the waste is more than the limit, and by how much. Its
   other headlines are right, and its balance adds up.
-- The tables of `report` and `batches` have a row for each pile, each part of a batch or each part
-  that's overdue, with its weight, its age, its status and what a sample at the lab could do to it.
-  No result changes the status of a pile that showed no sample at the lab.
+- `report` has a row for each pile and each overdue part of a batch, and `batches` has one for each
+  part of a batch. A row gives the right weight, age and status, and says what a sample at the lab
+  could do. No result changes the status of a pile that showed no sample at the lab.
 
 The proofs stop at these, which are only tested:
 - That a whole log is accepted just when all of its lines are good, even those after the `--on` day.
@@ -200,9 +206,9 @@ The proofs stop at these, which are only tested:
 - The refusal of control characters, invisible ones and stray line breaks, that the gate's PILE
   means the same pile as it would in the log, and the wording and figures of every error.
 - The order in which batches are listed, and the tables' headings and layout.
-- Which row of a period a movement counts under, the line number in Began, and putting a period's
-  values into words. Also that `period` and `report`, which each replay the log, refuse the same
-  logs and end on the same weights.
+- A period's rows from Delivered to Disposed of, since only their sum is proved. Also the line
+  number in Began, the printing of a period, and that `period` and `report` refuse the same logs and
+  end on the same weights.
 - Reading the options and the file, finding today's date, and `main`, which passes on the exit code
   or turns a failure into 2 or 3.
 
