@@ -43,6 +43,22 @@ test "another project can record a load that arrives crushed" {
   expect books == rubble.replay("2027-01-04 load T7 type1 18400 crushed", permit)
 }
 
+test "another project is told that old product has no room, and can still record a load on it" {
+  var books = Yard.new(permit)
+  books.record(day, :load_crushed("T1", "type1", 18_400))
+  books.record(day, :sample("S1", "type1"))
+  books.record(day, :lab_result("S1", :passed))
+  books.advance_to(Date { year: 2027, month: 4, day: 4 })
+  expect books.gate_room("type1") == 31_600
+
+  books.advance_to(Date { year: 2027, month: 4, day: 5 })
+  expect (books.gate_room(), books.gate_room("type1")) == (50_000, 0)
+  expect not books.may_accept(1, "type1")
+
+  books.record(books.today, :load("T2", "type1", 1))
+  expect books.overdue().map(held => held.kg) == [18_400]
+}
+
 test "another project can replay a log, and is told of a bad line" {
   log = "2027-01-04 load T1 a 600\n2027-01-06 load T2 a 300\n"
   expect rubble.replay(log, permit).delivered_kg == 900

@@ -819,6 +819,38 @@ test "a crushed load can't be tipped on a pile that wasn't declared" with scenar
   })
 }
 
+// From 2026-12-31, 25,000 kg of what's left is more than 90 days old.
+const aging_product = """
+  2026-10-01 load T1 type1 30000 crushed
+  2026-11-02 load T2 type1 20000 crushed
+  2026-11-02 sample S1 type1
+  2026-11-05 result S1 pass
+  2026-11-06 sell type1 5000
+
+  """
+
+test "the gate has no room on product that a load would make overdue" with scenarios {
+  stdout = "No: there's room for 0 kg on type1, where a load would turn 45,000 kg of product back"
+    + " into waste, and make 25,000 kg of it overdue\n"
+  with_tool(() => {
+    expect run_command("gate - 9000 type1 {limits} --on 2026-12-31", input: aging_product)
+      == CommandResult { exit_code: 1, stdout }
+  })
+}
+
+test "product has room on its 90th day, and overdue waste only brings a warning" with scenarios {
+  log = "2026-09-01 load T0 intake 4000\n{aging_product}"
+  warning = "OVERDUE: 4,000 kg of waste has been held for more than 90 days\n"
+  stdout = "Yes: there's room for 11,000 kg on type1, where a load would turn 45,000 kg of product"
+    + " back into waste\n{warning}"
+  with_tool(() => {
+    expect run_command("gate - 11000 type1 {limits} --on 2026-12-30", input: log)
+      == CommandResult { stdout }
+    expect run_command("gate - 56000 intake {limits} --on 2026-12-31", input: log)
+      == CommandResult { stdout: "Yes: there's room for 56,000 kg on intake\n{warning}" }
+  })
+}
+
 test "a reader that goes away ends the tool with 141" with scenarios {
   with_tool(() => {
     process = start_command("report yard.log {limits}")
