@@ -275,6 +275,12 @@ pub fn Yard.record(edit self, date: Date, event: Event) fails Refusal {
     (old self).may_accept(kg, pile) == (@piles.waste_kg() <= @permit.max_waste_kg)
   }
 
+  // A load that the gate allows that day makes no waste overdue.
+  claim if succeeds and event is :load(_, pile, kg) | :load_crushed(_, pile, kg) {
+    spec was = (old self).on(date)
+    if was.may_accept(kg, pile) { @overdue_kg() == was.overdue_kg() }
+  }
+
   // A crushed load never stops a pile from being sampled, and a pile that it starts can be.
   claim if succeeds and event is :load_crushed(_, pile, _) {
     every name: Text {
