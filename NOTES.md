@@ -14,7 +14,8 @@
    passes again.
 4. A pass only counts for material that was there to be sampled, and a fail follows the sampled
    material wherever it has gone.
-5. The gate never says yes to a load that would put the yard over its weight limit.
+5. A load that the gate allows never puts the yard over its weight limit, or makes any waste overdue
+   at once.
 6. Waste that has been held too long is always reported.
 7. A log entry that's refused changes nothing.
 8. Sending away one ticket's material never changes another batch's weight, age or place.
@@ -37,7 +38,7 @@
 - A log's lines end with LF or CR LF. Any other line break in the middle of a line, such as a CR, a
   form feed or U+2028, is refused, even in a comment.
 - Both limits are inclusive. With 90 days, waste is overdue on the 91st day after it arrived.
-- Overdue waste doesn't close the gate, which only warns of it.
+- Waste that's already overdue doesn't close the gate, which only warns of it.
 - A report describes the end of one day. Earlier breaches are only in a period.
 - A period's start is the yard before any entry of its first day. A breach that was already under
   way then began at `start of day`, and its Worst leaves out the days before.

@@ -37,6 +37,10 @@ Without `--on`, the answer is for today in the local time zone. The exit code is
 no, 2 for a mistake in the options or the log, 3 if output was lost, 141 if it went to a pipe that
 was closed, and otherwise 0.
 
+A load turns a pile of product back into waste, which is timed from its delivery. So **a pile of
+product has no room if any of it is older than the permit allows** on the day that's asked about,
+and the gate's no ends with that weight, as in `, and make 8,000 kg of it overdue`.
+
 In every table, a status ends with `, sample at the lab` if a sample there could pass the pile. If
 none could, but one was taken from material that has reached the pile, it ends with
 `, sample at the lab can only fail it`.
@@ -132,13 +136,14 @@ fn main() {
 }
 ```
 
-`record` fails with a `Refusal` that says why. Call `advance_to(date)` before `overdue()`, since
-ages are counted to the latest date that the yard has been given.
+`record` fails with a `Refusal` that says why. Call `advance_to(date)` before `overdue()`,
+`gate_room(pile)` or `may_accept(kg, pile)`, since ages are counted to the latest date that the yard
+has been given.
 
 `:load_crushed(ticket, pile, kg)` is a load that arrives already crushed.
 `:dispose_ticket(pile, kg, ticket)` is a disposal that names its ticket, and `:declare(pile)`
 declares a pile. `may_tip_on(pile)` says whether a pile may be tipped on. Ask it beside `gate_room`
-or `may_accept`, which go by weight alone.
+or `may_accept`, which go by the permit alone.
 
 `rubble.replay_period(log, permit, first_day, last_day)` returns a `Period`, with the command's
 figures in `most_waste`, `movements` and `breaches`. It panics if `first_day` is after `last_day`.
@@ -161,10 +166,9 @@ These are proved of the library, for every yard and event:
 - A pass only counts for a pile if all of it was there to be sampled. A fail makes waste of every
   pile that the sampled material has reached, and only a sample taken after that can pass them.
 - Once piles are declared, nothing is tipped on any other name, and a declaration lasts.
-- The gate allows just those loads that leave the yard within its weight limit, and its room is the
-  heaviest of them. That's for a load tipped on the pile that you name, or, if you name none, on
-  waste or bare ground. It goes by weight alone, so a load that it allows can still turn old product
-  into overdue waste.
+- The gate allows just those loads that leave the yard within its weight limit and make no waste
+  overdue at once, and its room is the heaviest of them. That's for a load tipped that day on the
+  pile that you name, or, if you name none, on waste or bare ground.
 - The overdue list has all the waste that's older than the permit allows, with the pile that it's
   in, and nothing else. The lists of batches and of what may be sold are exact too.
 - A pile is listed as needing a sample just when it's untested and no sample at the lab could pass

@@ -106,7 +106,8 @@ test "the gate says yes or no, and warns of overdue waste" with scenarios {
     (
       "1 bay2",
       u8(1),
-      "No: there's room for 0 kg on bay2, where a load would turn 8,000 kg of product back into waste",
+      "No: there's room for 0 kg on bay2, where a load would turn 8,000 kg of product back into"
+        + " waste, and make 8,000 kg of it overdue",
     ),
   )
 

@@ -145,6 +145,18 @@ fn Model.overdue_kg(self) -> Int {
   @kilos.count(kilo => not kilo.has_passed and @day - kilo.arrived > max_days)
 }
 
+// The waste that a load on this pile would make overdue, found by tipping one.
+fn Model.kg_made_overdue(self, pile: Str) -> Int {
+  var after = Model { ..self, declared: [] }
+  expect after.apply(:load("T{@loads + 1}", pile, 1))
+  after.overdue_kg() - @overdue_kg()
+}
+
+fn Model.room_on(self, pile: Str) -> Int {
+  if @kg_made_overdue(pile) > 0 { return 0 }
+  max(max_waste_kg - @kilos.count(kilo => kilo.pile == pile or not kilo.has_passed), 0)
+}
+
 fn Model.expect_matches(self, books: Yard) {
   kilos = @kilos.sorted_by(kilo => (kilo.load, kilo.pile[..]))
   expect kilos.map(kilo => "T{kilo.load} {kilo.pile} {@status(kilo.pile)} {@day - kilo.arrived}")
@@ -157,8 +169,7 @@ fn Model.expect_matches(self, books: Yard) {
 
   waste = kilos.filter(kilo => not kilo.has_passed)
   expect books.gate_room() == max(max_waste_kg - waste.size, 0)
-  expect books.gate_room("a")
-    == max(max_waste_kg - kilos.count(kilo => kilo.pile == "a" or not kilo.has_passed), 0)
+  expect books.gate_room("a") == @room_on("a")
   expect books.overdue().sum(held => held.kg) == waste.count(kilo => @day - kilo.arrived > max_days)
   expect pile_names.all(name => books.may_tip_on(name) != @is_closed(name))
   expect books.for_sale()
@@ -311,11 +322,13 @@ fn Model.expect_words(self, books: Yard) {
   expect unpadded(report.batches(books)) == @batch_lines(@kilos)
 
   for name in pile_names {
-    room = max(max_waste_kg - @kilos.count(kilo => kilo.pile == name or not kilo.has_passed), 0)
+    room = @room_on(name)
+    too_old = @kg_made_overdue(name)
     for load in [max(room, 1), room + 1] {
       answer = unpadded(report.gate(books, load, name))
       verdict = if load <= room { "Yes" } else { "No" }
       expect answer[0].starts_with("{verdict}: there's room for {room} kg on ")
+      expect answer[0].ends_with(", and make {too_old} kg of it overdue") == (too_old > 0)
       expect answer[1..] == if late.is_empty() { [] } else { [warning] }
     }
   }

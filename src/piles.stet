@@ -20,6 +20,10 @@ pub type Piles { pub readonly by_name: Map<Text, Pile> }
 
 pub spec fn Piles.total_kg(self) -> Int { @by_name.values().sum(pile => pile.stock.kg) }
 
+pub spec fn Piles.total_waste_kg(self) -> Int {
+  @by_name.values().sum(pile => if pile.quality.status == :product { 0 } else { pile.stock.kg })
+}
+
 pub spec fn Piles.kg_of(self, batch: Batch) -> Int {
   @by_name.values().sum(pile => pile.stock.kg_of(batch))
 }
@@ -164,6 +168,21 @@ pub spec fn Piles.grade_after_result(self, name: Str, sample: Str, verdict: Verd
   }
 }
 
+// Whether the waste is what it was, plus `added` and any product that lay in the pile that took it.
+pub spec fn Piles.has_gained_waste(self, was: Piles, name: Str, added: Stock) -> Bool {
+  opaque
+
+  is_spoiled = was.is_product(name)
+  @total_waste_kg()
+      == was.total_waste_kg() + added.kg + (if is_spoiled { was.kg_in(name) } else { 0 })
+    and every day: Int {
+      @waste_kg_before(day)
+        == was.waste_kg_before(day)
+          + added.kg_before(day)
+          + if is_spoiled { was.kg_before(name, day) } else { 0 }
+    }
+}
+
 // Takes `kg` out of a pile. What's known about the pile goes with it.
 pub fn Piles.draw(edit self, name: Str, kg: Weight) -> Pile {
   require kg <= @kg_in(name)
@@ -253,6 +272,10 @@ pub fn Piles.tip(edit self, name: Str, take added: Pile) {
 
   claim every day: Int {
     @kg_before(name, day) == (old self).kg_before(name, day) + (old added).stock.kg_before(day)
+  }
+
+  claim if old added.quality.status != :product {
+    @has_gained_waste(old self, name, old added.stock)
   }
 
   claim @grade_of(name) == min((old self).grade_of(name), grade(old added.quality.status))

@@ -113,7 +113,9 @@ fn place(books: Yard, pile: Str?) -> Text {
   held = books.piles.kg_in(name)
   if held == 0 { return "on a new pile called {name}" }
   if not books.piles.is_product(name) { return "on {name}" }
-  "on {name}, where a load would turn {kg(held)} of product back into waste"
+  old_kg = books.old_product_kg(name)
+  overdue = if old_kg > 0 { ", and make {kg(old_kg)} of it overdue" } else { "" }
+  "on {name}, where a load would turn {kg(held)} of product back into waste{overdue}"
 }
 
 fn headlines(books: Yard) -> Text {
@@ -240,11 +242,13 @@ spec fn place_words(books: Yard, pile: Str?) -> [u8] {
   name = pile else return "on a pile of waste or on bare ground"
   found = books.piles.by_name.get(name) else return "on a new pile called " + name
   if found.quality.status != :product { return "on " + name }
+  old_kg = books.old_product_in(name)
   "on "
     + name
     + ", where a load would turn "
     + in_kg(found.stock.kg)
     + " of product back into waste"
+    + if old_kg > 0 { ", and make " + in_kg(old_kg) + " of it overdue" } else { "" }
 }
 
 spec fn warning_line(books: Yard) -> [u8] {

@@ -96,6 +96,15 @@ proof fn Stock.weighs_first_batches(self, count: Int, day: Date) {
   claim @kg_before(day.day_number()) == all[..count].sum(entry => entry.value)
 }
 
+// The day on which its oldest batch arrived.
+internal fn Stock.first_arrival(self) -> Date? {
+  claim every day: Int {
+    (@kg_before(day) > 0) == (result is some(first) and first.day_number() < day)
+  }
+
+  @weights.first()?.key.arrived
+}
+
 // The first day, from `start` on, on which any of it arrived.
 internal fn Stock.next_arrival(self, start: Date) -> Date? {
   claim if result is some(next) { next >= start }

@@ -61,6 +61,10 @@ expect_line 'OVERDUE: 2,500,000,000 kg of waste has been held for more than 365 
 ask period log 2025-01-01
 expect_line 'overdue  2027-01-01  2027-01-01  2,500,000,000 kg  line 1000001'
 
+# The gate would have refused that load.
+sed '$d' log | ask gate - 1 type1 || [ $? = 1 ]
+expect_line "No: there's room for 0 kg on type1, where a load would turn 2,500,000,000 kg of product back into waste, and make 2,500,000,000 kg of it overdue"
+
 # The heaviest total that can be counted.
 printf '2027-01-01 load A a 9223372036854775806\n2027-01-01 load B b 1\n2027-01-01 move b a 1\n' > log
 ask report log
