@@ -852,6 +852,23 @@ test "product has room on its 90th day, and overdue waste only brings a warning"
   })
 }
 
+// Each command, asked about a log on standard input.
+const questions = ["report -", "batches -", "gate - 50000", "period - 2026-10-01"]
+
+test "--on doesn't hide a load whose date was mistyped into the future" with scenarios {
+  (first, slip, on) =
+    each(("2027-01-04", "2027-10-05", "2027-01-08"), ("2026-12-28", "9026-12-30", "2026-12-31"))
+
+  question = each(questions)
+  log = "{first} load T1 a 5000\n{slip} load T2 a 60000\n"
+  with_tool(() => {
+    expect run_command("{question} {limits} --on {on}", input: log)
+      == refusal("today is 2027-01-08, but the log has already reached {slip}")
+    expect run_command("{question} {limits} --on {on}", input: "{log}{slip} sell a 1")
+      == refusal("line 3: pile a counts as waste, so it can't be sold")
+  })
+}
+
 test "a reader that goes away ends the tool with 141" with scenarios {
   with_tool(() => {
     process = start_command("report yard.log {limits}")
