@@ -241,6 +241,13 @@ pub spec fn has_replayed_until(books: Yard, log: Str, day: Date) -> Bool {
   has_recorded(books, log.lines().filter(line => is_entry_by(line, day)))
 }
 
+// Whether the log has no entry that's dated after `day`.
+pub spec fn ends_by(log: Str, day: Date) -> Bool {
+  every line in log.lines() {
+    if is_entry(line) { is_entry_by(line, day) }
+  }
+}
+
 // Whether the yard has recorded what each of these lines says, once and in order, and nothing else.
 spec fn has_recorded(books: Yard, lines: [[u8]]) -> Bool {
   books.recorded().size == lines.size and every at, recorded in books.recorded() {

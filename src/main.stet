@@ -134,6 +134,8 @@ fn print(text: Str) {
 
 // Returns the exit code.
 fn run(options: Options) -> u8 {
+  claim if succeeds { leaves_out_nothing_after_today(options) }
+
   claim if succeeds and options.command is :period(_, from) {
     any read_period(given, _, first) returned span {
       identical(given, options)
@@ -172,6 +174,16 @@ fn run(options: Options) -> u8 {
   }
 
   0
+}
+
+// An answer takes in the entries up to the --on day, or up to today if there's none. So either it
+// has them all, or none of those that it leaves out is dated after today.
+spec fn leaves_out_nothing_after_today(options: Options) -> Bool {
+  any io.Reader.read_all returned input {
+    input.utf8() is some(log)
+      and ((options.on is some(day) and logbook.ends_by(log, day))
+        or any today() returned now { logbook.ends_by(log, now) })
+  }
 }
 
 fn report_error(exit_code: u8, message: Str) -> u8 {
