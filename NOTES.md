@@ -28,13 +28,14 @@
 13. A crushed load never stops a pile from being sampled.
 14. For as long as it's waste, a crushed load counts toward both of the permit's limits, timed from
     the day that it arrived.
+15. No command's answer leaves out an entry that's dated after today.
 
 ## Other rules
 - A load that broke the permit is still recorded, and the report shows how far over the yard is on
   the day that's asked about. A sale of waste is refused, so if one really happened, log it as
   `dispose`.
-- The first bad line stops the replay with no answer, even if it's after the `--on` day. Without
-  `--on`, so does an entry that's dated after today.
+- The first bad line stops the replay with no answer, even if it's after the `--on` day. It's
+  reported ahead of a last entry that's dated too late.
 - A log's lines end with LF or CR LF. Any other line break in the middle of a line, such as a CR, a
   form feed or U+2028, is refused, even in a comment.
 - Both limits are inclusive. With 90 days, waste is overdue on the 91st day after it arrived.

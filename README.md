@@ -37,6 +37,9 @@ Without `--on`, the answer is for today in the local time zone. The exit code is
 no, 2 for a mistake in the options or the log, 3 if output was lost, 141 if it went to a pipe that
 was closed, and otherwise 0.
 
+Every command refuses a log whose last entry is dated after today, unless the `--on` day is at least
+as late. Such a date is probably a slip, and the answer would leave that entry out.
+
 A load turns a pile of product back into waste, which is timed from its delivery. So **a pile of
 product has no room if any of it is older than the permit allows** on the day that's asked about,
 and the gate's no ends with that weight, as in `, and make 8,000 kg of it overdue`.
@@ -192,7 +195,8 @@ These are proved of a period's figures before they're printed, whenever its log 
   before the first day, and the end is what it held after those up to the end of the last.
 
 These are proved of what the command prints, whenever it gets as far as an answer:
-- The answer is for the log that was read, the two limits and the days that were asked about.
+- The answer is for the log that was read, the two limits and the days that were asked about. It
+  leaves out no entry that's dated after today.
 - The gate's answer is right word for word. Its figure is the room on the pile that was named, and
   the command ends with 0 for yes and 1 for no. It never answers for an undeclared pile if any
   pile has been declared.

@@ -56,7 +56,7 @@ const last_possible_day = Date { year: 9999, month: 12, day: 31 }
 // Returns the yard as it stood after the log's last entry.
 pub fn replay(log: Str, permit: Permit) -> Yard fails BadLine {
   claim if succeeds { result.permit == permit }
-  claim if succeeds { has_replayed(result, log) }
+  claim if succeeds { has_replayed(result, log) and ends_by(log, result.today) }
 
   replay_entries(log, permit, last_possible_day)
 }
@@ -81,6 +81,7 @@ pub fn replay_until(log: Str, permit: Permit, day: Date) -> Yard fails BadLine {
 fn replay_entries(log: Str, permit: Permit, day: Date) -> Yard fails BadLine {
   claim if succeeds { result.permit == permit and result.today <= day }
   claim if succeeds { has_replayed_until(result, log, day) }
+  claim if succeeds and day == last_possible_day { ends_by(log, result.today) }
 
   claim if succeeds {
     every (date, _) in result.recorded() { date <= day }
@@ -96,6 +97,9 @@ fn replay_entries(log: Str, permit: Permit, day: Date) -> Yard fails BadLine {
     invariant answer.today <= day and (snapshot is none or books.today > day)
     invariant every (date, _) in answer.recorded() { date <= day }
     invariant has_recorded(answer, lines[..index].filter(done => is_entry_by(done, day)))
+    invariant every done in lines[..index] {
+      if is_entry(done) { is_entry_by(done, books.today) }
+    }
 
     number = index + 1
     parsed = parse_line(line) catch problem { fail BadLine { number, problem } }
@@ -138,6 +142,37 @@ pub fn replay_period(log: Str, permit: Permit, first_day: Date, last_day: Date) 
   }
 
   account.close()
+}
+
+// Returns the latest date that begins any line. In a log that's accepted, that's its last entry's.
+pub fn latest_date(log: Str) -> Date? {
+  claim every day: Date {
+    (result is some(latest) and latest > day) == not ends_by(log, day)
+  }
+
+  var latest: Date? = none
+  lines = log.lines()
+  for index, line in lines {
+    invariant every day: Date {
+      (latest is some(found) and found > day)
+        == any done in lines[..index] { is_entry(done) and not is_entry_by(done, day) }
+    }
+
+    date = date_of(line) else continue
+    latest = max(date, latest else date)
+  }
+
+  latest
+}
+
+fn date_of(line: Str) -> Date? {
+  claim every day: Date {
+    (result is some(date) and date > day) == (is_entry(line) and not is_entry_by(line, day))
+  }
+
+  first = try line.words().first()
+  if first.starts_with("#") { return none }
+  Date.parse(first)
 }
 
 // Returns none for a line that's blank or only a comment.

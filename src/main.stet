@@ -65,14 +65,19 @@ fn read_books(options: Options, file: cli.FileOrDash) -> Yard {
     }
   }
 
+  claim if succeeds { leaves_out_nothing_after_today(options) }
+
   permit = options.permit()
   log = read_log(file)
   if options.on is some(day) {
-    return logbook.replay_until(log, permit, day) catch e { fail Failure.bad_input("{e}") }
+    books = logbook.replay_until(log, permit, day) catch e { fail Failure.bad_input("{e}") }
+    check_later_entries(log, day)
+    return books
   }
 
   var books = logbook.replay(log, permit) catch e { fail Failure.bad_input("{e}") }
-  bring_up_to_date(edit books, today())
+  now = today()
+  books.advance_to(now) catch e { fail Failure.bad_input("today is {now}, but {e}") }
   books
 }
 
@@ -95,6 +100,8 @@ fn read_period(options: Options, file: cli.FileOrDash, from: Str) -> Period {
     }
   }
 
+  claim if succeeds { leaves_out_nothing_after_today(options) }
+
   first_day =
     Date.parse(from) else fail Failure.bad_input("FROM: \"{from}\" isn't a date such as 2027-01-31")
   last_day = options.on else today()
@@ -102,14 +109,13 @@ fn read_period(options: Options, file: cli.FileOrDash, from: Str) -> Period {
     fail Failure.bad_input("FROM: \"{from}\" is after the last day, {last_day}")
   }
 
-  permit = options.permit()
   log = read_log(file)
-  if options.on is none {
-    var books = logbook.replay(log, permit) catch e { fail Failure.bad_input("{e}") }
-    bring_up_to_date(edit books, last_day)
+  span = logbook.replay_period(log, options.permit(), first_day, last_day) catch e {
+    fail Failure.bad_input("{e}")
   }
 
-  logbook.replay_period(log, permit, first_day, last_day) catch e { fail Failure.bad_input("{e}") }
+  check_later_entries(log, last_day)
+  span
 }
 
 fn Options.permit(self) -> Permit { Permit { max_waste_kg: @max_kg, max_days: @max_days } }
@@ -119,9 +125,15 @@ fn read_log(file: cli.FileOrDash) -> Text {
   bytes.into_text() else fail Failure.bad_input("the log isn't UTF-8")
 }
 
-// Leaving out an entry that's dated after today could hide a load that has already come in.
-fn bring_up_to_date(edit books: Yard, day: Date) {
-  books.advance_to(day) catch e { fail Failure.bad_input("today is {day}, but {e}") }
+// An answer for `day` leaves out the entries after it. One that's also after today has a mistyped
+// date, and could be a load that has already come in.
+fn check_later_entries(log: Str, day: Date) {
+  latest = logbook.latest_date(log) else return
+  if latest <= day { return }
+  now = today()
+  if latest > now {
+    fail Failure.bad_input("today is {now}, but {Refusal.out_of_order(latest)}")
+  }
 }
 
 fn print(text: Str) {

@@ -388,23 +388,23 @@ test "the gate refuses just the piles that the log would" (declared: SomePiles, 
 
 test "a period shows a morning over the limit that a pass put right" with scenarios {
   log = """
-    2026-12-14 load T1 intake 30000
-    2026-12-15 crush intake type1 10000
-    2026-12-15 sample S1 type1
-    2026-12-18 result S1 pass
-    2027-01-04 load T2 intake 20000
-    2027-01-05 crush intake bay2 25000
-    2027-01-05 sample S2 bay2
-    2027-01-08 load T3 intake 23000
-    2027-01-08 result S2 pass
-    2027-01-11 sell type1 8000
-    2027-01-12 dispose intake 650
-    2027-02-01 sell bay2 5000
+    2025-12-14 load T1 intake 30000
+    2025-12-15 crush intake type1 10000
+    2025-12-15 sample S1 type1
+    2025-12-18 result S1 pass
+    2026-01-04 load T2 intake 20000
+    2026-01-05 crush intake bay2 25000
+    2026-01-05 sample S2 bay2
+    2026-01-08 load T3 intake 23000
+    2026-01-08 result S2 pass
+    2026-01-11 sell type1 8000
+    2026-01-12 dispose intake 650
+    2026-02-01 sell bay2 5000
     """
 
   stdout = """
-    Yard from 2027-01-01 to 2027-01-31
-    Most waste held: 63,000 kg of 60,000 kg, on 2027-01-08
+    Yard from 2026-01-01 to 2026-01-31
+    Most waste held: 63,000 kg of 60,000 kg, on 2026-01-08
 
     Movement            Waste     Product
     At the start    20,000 kg   10,000 kg
@@ -416,12 +416,12 @@ test "a period shows a morning over the limit that a pass put right" with scenar
     At the end      37,350 kg   27,000 kg
 
     Breach      From        To             Worst  Began
-    over limit  2027-01-08  2027-01-08  3,000 kg  line 8
+    over limit  2026-01-08  2026-01-08  3,000 kg  line 8
 
     """
 
   with_tool(() => {
-    expect run_command("period - 2027-01-01 {limits} --on 2027-01-31", input: log)
+    expect run_command("period - 2026-01-01 {limits} --on 2026-01-31", input: log)
       == CommandResult { stdout }
   })
 }
@@ -548,19 +548,19 @@ test "waste that passes on its 91st day has broken the permit, and so has old pr
 
 test "a period joins consecutive days over the limit, and cuts them to its own" with scenarios {
   log = """
-    2026-12-28 load T1 intake 70000
-    2027-01-02 dispose intake 10000
-    2027-01-04 load T2 intake 500
-    2027-01-04 dispose intake 500 T2
-    2027-01-05 load T3 intake 10000
-    2027-01-05 dispose intake 10000 T3
-    2027-01-10 load T4 intake 1
-    2027-01-11 load T5 intake 20000
+    2025-12-28 load T1 intake 70000
+    2026-01-02 dispose intake 10000
+    2026-01-04 load T2 intake 500
+    2026-01-04 dispose intake 500 T2
+    2026-01-05 load T3 intake 10000
+    2026-01-05 dispose intake 10000 T3
+    2026-01-10 load T4 intake 1
+    2026-01-11 load T5 intake 20000
     """
 
   stdout = """
-    Yard from 2027-01-01 to 2027-01-10
-    Most waste held: 70,000 kg of 60,000 kg, on 2027-01-01
+    Yard from 2026-01-01 to 2026-01-10
+    Most waste held: 70,000 kg of 60,000 kg, on 2026-01-01
 
     Movement            Waste  Product
     At the start    70,000 kg     0 kg
@@ -572,14 +572,14 @@ test "a period joins consecutive days over the limit, and cuts them to its own" 
     At the end      60,001 kg     0 kg
 
     Breach      From        To              Worst  Began
-    over limit  2027-01-01  2027-01-02  10,000 kg  start of day
-    over limit  2027-01-04  2027-01-05  10,000 kg  line 3
-    over limit  2027-01-10  2027-01-10       1 kg  line 7
+    over limit  2026-01-01  2026-01-02  10,000 kg  start of day
+    over limit  2026-01-04  2026-01-05  10,000 kg  line 3
+    over limit  2026-01-10  2026-01-10       1 kg  line 7
 
     """
 
   with_tool(() => {
-    expect run_command("period - 2027-01-01 {limits} --on 2027-01-10", input: log)
+    expect run_command("period - 2026-01-01 {limits} --on 2026-01-10", input: log)
       == CommandResult { stdout }
   })
 }
@@ -866,6 +866,28 @@ test "--on doesn't hide a load whose date was mistyped into the future" with sce
       == refusal("today is 2027-01-08, but the log has already reached {slip}")
     expect run_command("{question} {limits} --on {on}", input: "{log}{slip} sell a 1")
       == refusal("line 3: pile a counts as waste, so it can't be sold")
+  })
+}
+
+test "a log can run up to today or the --on day, whichever is later" with scenarios {
+  (time_zone, today) = each(("UTC", 8), ("JST-9", 9))
+  with_tool(time_zone, () => {
+    for last in 8..=10 {
+      log = "2027-01-04 load T1 a 1\n2027-01-{last.zero_pad(2)} pile a\n\n#2030-01-01 pile b\n"
+      for on in 7..=10 {
+        for question in questions {
+          answer = run_command("{question} {limits} --on 2027-01-{on.zero_pad(2)}", input: log)
+          expect answer.exit_code == if last > today and last > on { 2 } else { 0 }
+        }
+      }
+    }
+  })
+}
+
+test "--on only needs the time zone if there's an entry after its day" with scenarios {
+  with_tool("Nowhere/Land", () => {
+    expect run_command("report yard.log {limits} --on 2027-01-05").exit_code == 0
+    expect run_command("report yard.log {limits} --on 2027-01-04").exit_code == 2
   })
 }
 
