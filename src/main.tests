@@ -891,6 +891,29 @@ test "--on only needs the time zone if there's an entry after its day" with scen
   })
 }
 
+fn never_tipped_on(pile: Str, day: Str) -> CommandResult {
+  refusal(
+    "nothing had been tipped on pile {pile} by the end of {day}. Leave PILE out for bare ground"
+  )
+}
+
+test "the gate doesn't take a stray word for a new pile" with scenarios {
+  (kg, word) = each((18, "400"), (20000, "crushed"), (1, "Intake"), (1, "T1"))
+  log = "2027-01-04 load T1 intake 55000\n"
+  with_tool(() => {
+    expect run_command("gate - {kg} {word} {limits} --on 2027-01-05", input: log)
+      == never_tipped_on(word, "2027-01-05")
+  })
+}
+
+test "the gate calls an emptied pile new" with scenarios {
+  log = "2027-01-04 load T1 intake 18000\n2027-01-05 crush intake type1 18000\n"
+  with_tool(() => {
+    expect run_command("gate - 42000 intake {limits} --on 2027-01-05", input: log)
+      == CommandResult { stdout: "Yes: there's room for 42,000 kg on a new pile called intake\n" }
+  })
+}
+
 test "a reader that goes away ends the tool with 141" with scenarios {
   with_tool(() => {
     process = start_command("report yard.log {limits}")
