@@ -164,7 +164,9 @@ fn run(options: Options) -> u8 {
         :batches(_) => io.printed() == report.batches(books) and result == 0
         :gate(_, kg, pile) => io.printed() == report.gate(books, kg, pile)
           and result == if kg <= books.room_for(pile) { 0 } else { 1 }
-          and if pile is some(name) { books.may_tip_on(name) }
+          and if pile is some(name) {
+            books.may_tip_on(name) and yard.names_pile(books.recorded(), name)
+          }
         :period(_, _) => false
       }
     }

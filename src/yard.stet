@@ -499,6 +499,11 @@ spec fn gate_is_borne_out(was: Yard, kg: Int, pile: Str, now: Piles) -> Bool {
     and made_overdue == was.old_product_in(pile)
 }
 
+// Whether any of these events declared the pile, or tipped something on it.
+pub spec fn names_pile(events: [(Date, Event)], name: Text) -> Bool {
+  any (_, event) in events { event == :declare(name) or kg_tipped(event, name) > 0 }
+}
+
 spec fn can_be_sampled(piles: Piles, name: Text) -> Bool {
   piles.by_name.get(name) is some(pile) and pile.quality.status != :rubble
 }
