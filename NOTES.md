@@ -29,6 +29,7 @@
 14. For as long as it's waste, a crushed load counts toward both of the permit's limits, timed from
     the day that it arrived.
 15. No command's answer leaves out an entry that's dated after today.
+16. The gate never answers for a pile that the log hasn't named.
 
 ## Other rules
 - A load that broke the permit is still recorded, and the report shows how far over the yard is on
@@ -72,6 +73,8 @@
   spellings of `ü` that print the same.
 - A declaration lasts after its pile is emptied, and may be repeated. A declared pile with nothing
   in it isn't listed, and the gate calls it new.
+- The gate goes by the log up to the end of the day that's asked about. So it refuses a PILE that's
+  only declared, or first tipped on, after that day.
 - An older pile that was never declared can still be drawn from and sampled. It has to be declared
   before it's crushed where it lies, since that tips on it.
 - A name can't have a control character in it, or an invisible one, such as a no-break space, a soft

@@ -40,6 +40,10 @@ was closed, and otherwise 0.
 Every command refuses a log whose last entry is dated after today, unless the `--on` day is at least
 as late. Such a date is probably a slip, and the answer would leave that entry out.
 
+The gate's PILE has to be one that was declared or tipped on by the end of the day that's asked
+about. Any other word is refused, since it may be a slip, so leave PILE out for bare ground. A pile
+that has been emptied is called new.
+
 A load turns a pile of product back into waste, which is timed from its delivery. So **a pile of
 product has no room if any of it is older than the permit allows** on the day that's asked about,
 and the gate's no ends with that weight, as in `, and make 8,000 kg of it overdue`.
@@ -146,7 +150,8 @@ has been given.
 `:load_crushed(ticket, pile, kg)` is a load that arrives already crushed.
 `:dispose_ticket(pile, kg, ticket)` is a disposal that names its ticket, and `:declare(pile)`
 declares a pile. `may_tip_on(pile)` says whether a pile may be tipped on. Ask it beside `gate_room`
-or `may_accept`, which go by the permit alone.
+or `may_accept`, which go by the permit alone, and take a name that they don't know for bare ground.
+`knows_pile(pile)` says whether a pile has ever been declared or tipped on.
 
 `rubble.replay_period(log, permit, first_day, last_day)` returns a `Period`, with the command's
 figures in `most_waste`, `movements` and `breaches`. It panics if `first_day` is after `last_day`.
@@ -198,8 +203,8 @@ These are proved of what the command prints, whenever it gets as far as an answe
 - The answer is for the log that was read, the two limits and the days that were asked about. It
   leaves out no entry that's dated after today.
 - The gate's answer is right word for word. Its figure is the room on the pile that was named, and
-  the command ends with 0 for yes and 1 for no. It never answers for an undeclared pile if any
-  pile has been declared.
+  the command ends with 0 for yes and 1 for no. It never answers for a pile that the log hadn't
+  declared or tipped on by that day, nor for an undeclared one if any pile has been declared.
 - The report and the gate both say OVERDUE just when some waste is overdue, and give its whole
   weight, however full the yard is.
 - The report says OVER THE LIMIT just when the waste is more than the limit, and by how much. Its

@@ -25,8 +25,9 @@ test "another project can record events and ask about the yard" {
 
 test "another project can declare piles, and send a load back" {
   var books = Yard.new(permit)
-  expect books.may_tip_on("Intake")
+  expect books.may_tip_on("Intake") and not books.knows_pile("intake")
   books.record(day, :declare("intake"))
+  expect books.knows_pile("intake")
   expect books.may_tip_on("intake") and not books.may_tip_on("Intake")
   expect books.record(day, :load("T1", "Intake", 600)) fails :not_declared("Intake")
 

@@ -136,6 +136,19 @@ fn check_later_entries(log: Str, day: Date) {
   }
 }
 
+// The log takes any name until piles are declared, but at the gate a new one may be a stray word.
+fn check_pile(books: Yard, name: Str) {
+  claim succeeds == (books.may_tip_on(name) and yard.names_pile(books.recorded(), name))
+
+  if not books.may_tip_on(name) { fail Failure.bad_input("{Refusal.not_declared(name)}") }
+  if not books.knows_pile(name) {
+    fail Failure.bad_input(
+      "nothing had been tipped on pile {name} by the end of {books.today}."
+        + " Leave PILE out for bare ground"
+    )
+  }
+}
+
 fn print(text: Str) {
   claim if succeeds { io.printed() == text }
 
@@ -177,10 +190,7 @@ fn run(options: Options) -> u8 {
     :batches(log) => print(report.batches(read_books(options, log)))
     :gate(log, kg, pile) => {
       books = read_books(options, log)
-      if pile is some(name) and not books.may_tip_on(name) {
-        fail Failure.bad_input("{Refusal.not_declared(name)}")
-      }
-
+      if pile is some(name) { check_pile(books, name) }
       print(report.gate(books, kg, pile))
       if not books.may_accept(kg, pile) { return 1 }
     }

@@ -22,6 +22,12 @@ fn refusal(message: Str) -> CommandResult {
   CommandResult { exit_code: 2, stderr: "rubble: {message}\n" }
 }
 
+fn never_tipped_on(pile: Str, day: Str) -> CommandResult {
+  refusal(
+    "nothing had been tipped on pile {pile} by the end of {day}. Leave PILE out for bare ground"
+  )
+}
+
 test "the example's report" with scenarios {
   expected = """
     Yard on 2027-01-09
@@ -102,7 +108,6 @@ test "the gate says yes or no, and warns of overdue waste" with scenarios {
     ("950", u8(0), "Yes: there's room for 950 kg on a pile of waste or on bare ground"),
     ("951", u8(1), "No: there's room for 950 kg on a pile of waste or on bare ground"),
     ("950 intake", u8(0), "Yes: there's room for 950 kg on intake"),
-    ("950 Bay2", u8(0), "Yes: there's room for 950 kg on a new pile called Bay2"),
     (
       "1 bay2",
       u8(1),
@@ -127,6 +132,7 @@ test "input that can't be used gets a reason and no answer" with scenarios {
       == refusal("today is 2027-01-08, but the log has already reached 2027-01-09")
     expect run_command("report yard.log --max-kg -1 --max-days 1")
       == refusal("--max-kg must be at least 0 (see --help)")
+    expect run_command("gate yard.log 950 Bay2 {limits}") == never_tipped_on("Bay2", "2027-01-08")
     expect run_command("gate yard.log 951 'a\nYes' {limits}")
       == refusal("PILE: can't have a control character in it (see --help)")
   })
@@ -185,7 +191,15 @@ test "the gate's answer comes true when the load is logged" (pieces: NamePieces)
     after = run_command("report - {limits}", input: concat([example, entry]))
     is_logged_as_typed = after.exit_code == 0 and pile.words().list() == [pile[..]]
     is_over = after.stdout.contains("OVER THE LIMIT")
-    expect answer.exit_code == if not is_logged_as_typed { 2 } else if is_over { 1 } else { 0 }
+    expected: u8 = if not is_logged_as_typed { 2 } else if is_over { 1 } else { 0 }
+    if not is_logged_as_typed or pile == "bay2" or pile == "intake" {
+      expect answer.exit_code == expected
+    } else {
+      // A new name is refused until the log has used it.
+      expect answer == never_tipped_on(pile, "2027-01-08")
+      used = concat([example, "2027-01-08 load T8 {pile} 1\n2027-01-08 dispose {pile} 1"])
+      expect run_command("gate - 900 '{pile}' {limits}", input: used).exit_code == expected
+    }
   })
 }
 
@@ -357,7 +371,8 @@ test "the gate goes by the piles that were declared by the end of the day" with 
 
   yes = CommandResult { stdout: "Yes: there's room for 40,000 kg on a new pile called bay2\n" }
   with_tool(() => {
-    expect run_command("gate - 9000 bay2 {limits} --on 2027-01-04", input: log) == yes
+    expect run_command("gate - 9000 bay2 {limits} --on 2027-01-04", input: log)
+      == never_tipped_on("bay2", "2027-01-04")
     expect run_command("gate - 9000 bay2 {limits} --on 2027-01-05", input: log)
       == refusal("pile bay2 hasn't been declared")
     expect run_command("gate - 9000 bay2 {limits} --on 2027-01-06", input: log) == yes
@@ -369,15 +384,21 @@ test "the gate goes by the piles that were declared by the end of the day" with 
 type SomePile = intake | bay2 | spare
 type SomePiles = List<SomePile> where it.size <= 3
 
-test "the gate refuses just the piles that the log would" (declared: SomePiles, pile: SomePile)
-    with scenarios {
+test "once piles are declared, the gate refuses just those that the log would" (
+  declared: SomePiles,
+  pile: SomePile,
+) with scenarios {
   log = concat([example, declared.map(name => "2027-01-08 pile {name.name}\n").join("")])
   entry = "2027-01-08 load T9 {pile.name} 900"
   with_tool(() => {
     answer = run_command("gate - 900 {pile.name} {limits}", input: log)
     after = run_command("report - {limits}", input: concat([log, entry]))
-    if declared.is_empty() or declared.has(pile) {
-      expect answer == run_command("gate yard.log 900 {pile.name} {limits}")
+    if declared.is_empty() and pile == :spare {
+      expect answer == never_tipped_on("spare", "2027-01-08")
+      expect after.exit_code == 0
+    } else if declared.is_empty() or declared.has(pile) {
+      emptied = concat([example, "2027-01-08 load T8 spare 1\n2027-01-08 dispose spare 1"])
+      expect answer == run_command("gate - 900 {pile.name} {limits}", input: emptied)
       expect after.exit_code == 0
     } else {
       expect answer == refusal("pile {pile.name} hasn't been declared")
@@ -891,18 +912,22 @@ test "--on only needs the time zone if there's an entry after its day" with scen
   })
 }
 
-fn never_tipped_on(pile: Str, day: Str) -> CommandResult {
-  refusal(
-    "nothing had been tipped on pile {pile} by the end of {day}. Leave PILE out for bare ground"
-  )
-}
-
 test "the gate doesn't take a stray word for a new pile" with scenarios {
   (kg, word) = each((18, "400"), (20000, "crushed"), (1, "Intake"), (1, "T1"))
   log = "2027-01-04 load T1 intake 55000\n"
   with_tool(() => {
     expect run_command("gate - {kg} {word} {limits} --on 2027-01-05", input: log)
       == never_tipped_on(word, "2027-01-05")
+  })
+}
+
+test "the gate knows a pile from the day that anything is first tipped on it" with scenarios {
+  entry = each("load T2 b 5", "load T2 b 5 crushed", "crush a b 5", "move a b 5")
+  log = "2027-01-04 load T1 a 5\n2027-01-06 {entry}\n"
+  with_tool(() => {
+    expect run_command("gate - 1 b {limits} --on 2027-01-05", input: log)
+      == never_tipped_on("b", "2027-01-05")
+    expect run_command("gate - 1 b {limits} --on 2027-01-06", input: log).exit_code == 0
   })
 }
 

@@ -79,6 +79,7 @@ pub type Yard {
   tickets: Map<Text, Arrival> = Map(),
   samples: Map<Text, SampleState> = Map(),
   declared: Set<Text> = Set(),
+  named: Set<Text> = Set(),  // Every pile that has been declared or tipped on, even if it's empty.
 }
   // No kilogram appears or vanishes.
   claim @delivered_kg == @piles.total_kg() + @sold_kg + @disposed_kg
@@ -91,6 +92,8 @@ pub type Yard {
       }
     }
   }
+
+  claim are_the_piles_named(@named, @history.events)
 
 pub spec fn Yard.recorded(self) -> [(Date, Event)] { @history.events }
 
@@ -334,6 +337,7 @@ pub fn Yard.record(edit self, date: Date, event: Event) fails Refusal {
     :declare(pile) => @declared.add(pile)
   }
 
+  note_pile(edit @named, event)
   @today = date
   @history.events = proof_only(@history.events + [(date, event)])
 }
@@ -403,6 +407,14 @@ pub fn Yard.may_tip_on(self, pile: Str) -> Bool {
   claim if @declared.has(pile) { result } else { result == (@declared.size == 0) }
 
   @declared.is_empty() or @declared.has(pile)
+}
+
+// Whether a pile of this name has ever been declared or tipped on. The gate takes any other name
+// for bare ground, so ask this about one that a person typed.
+pub fn Yard.knows_pile(self, pile: Str) -> Bool {
+  claim result == names_pile(@recorded(), pile)
+
+  @named.has(pile)
 }
 
 // Returns the heaviest load that may come in. Name the pile that it will be tipped on, since a load
@@ -502,6 +514,12 @@ spec fn gate_is_borne_out(was: Yard, kg: Int, pile: Str, now: Piles) -> Bool {
 // Whether any of these events declared the pile, or tipped something on it.
 pub spec fn names_pile(events: [(Date, Event)], name: Text) -> Bool {
   any (_, event) in events { event == :declare(name) or kg_tipped(event, name) > 0 }
+}
+
+spec fn are_the_piles_named(names: Set<Text>, events: [(Date, Event)]) -> Bool {
+  opaque
+
+  every name: Text { names.has(name) == names_pile(events, name) }
 }
 
 spec fn can_be_sampled(piles: Piles, name: Text) -> Bool {
@@ -697,6 +715,19 @@ proof fn gate_foresees(was: Yard, pile: Str, load: Stock, now: Piles) {
 
   prove now.total_waste_kg() == was.piles.total_waste_kg() + load.kg + spoiled_kg
   prove now.waste_kg_before(cutoff) == was.overdue_kg() + was.old_product_in(pile)
+}
+
+fn note_pile(edit named: Set<Text>, event: Event) {
+  claim every name: Text {
+    named.has(name)
+      == ((old named).has(name) or event == :declare(name) or kg_tipped(event, name) > 0)
+  }
+
+  match event {
+    :load(_, pile, _) | :load_crushed(_, pile, _) | :declare(pile) => named.add(pile)
+    :crush(_, pile, _) | :move(_, pile, _) => named.add(pile)
+    else => {}
+  }
 }
 
 fn Yard.take_sample(edit self, sample: Str, name: Str) fails Refusal {
