@@ -939,6 +939,50 @@ test "the gate calls an emptied pile new" with scenarios {
   })
 }
 
+test "a ticket that's written as #T2 doesn't lose the OVERDUE warning" with scenarios {
+  log = """
+    2026-09-01 load T1 a 5000
+    2027-01-04 load T2 a 5000
+    2027-01-05 dispose a 5000 #T2
+    """
+
+  question = each(questions)
+  with_tool(() => {
+    expect run_command("{question} {limits} --on 2027-01-05", input: log) == refusal(
+      `line 3: "#T2" could be a ticket or a comment. Write a ticket without the #, or put a space`
+        + " after the # for a comment"
+    )
+  })
+}
+
+test "any other comment on a load or a disposal is still a comment" with scenarios {
+  log = aging_product + """
+    2026-11-09 sample S2 type1
+    2026-11-10 load T3 type1 2000 crushed #returned
+    2026-11-11 dispose type1 600 # T3
+    2026-11-11 dispose type1 400 T3 #wet
+    2026-11-12 result S2 pass
+    """
+
+  stdout = """
+    Yard on 2026-11-11
+    Waste held:      46,000 kg of 60,000 kg
+    Gate can accept: 14,000 kg
+    May be sold:     nothing
+    Needs sampling:  type1
+
+    Pile      Weight   Oldest  Status
+    type1  46,000 kg  41 days  waste, untested, sample at the lab can only fail it
+
+    Delivered 52,000 kg = on site 46,000 kg + sold 5,000 kg + disposed of 1,000 kg
+
+    """
+
+  with_tool(() => {
+    expect run_command("report - {limits} --on 2026-11-11", input: log) == CommandResult { stdout }
+  })
+}
+
 test "a reader that goes away ends the tool with 141" with scenarios {
   with_tool(() => {
     process = start_command("report yard.log {limits}")
