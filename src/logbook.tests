@@ -121,6 +121,17 @@ test "a weight is a whole number of kilograms above zero" {
 
 const two_loads = "2027-01-04 load T1 a 600\n2027-01-06 load T2 a 300\n"
 
+test "whatever marks are stuck to a disposal's ticket, no other batch is taken off" {
+  marks = [""] + List.filled_by(94, at => "{Char('!' + u8(at))}") + ["##", "#:", "no.", "№"]
+  gap = each("", " ", "\t", "  ")
+  ending = each("", ",", "#", " wet", " # wet")
+  for mark in marks {
+    log = "{two_loads}2027-01-15 dispose a 3{gap}{mark}T2{ending}"
+    books = replay(log, permit) catch _ { continue }
+    expect books.overdue().map(held => (held.batch.ticket, held.kg)) == [("T1", 600)]
+  }
+}
+
 test "a replay can end before, within or after the log" {
   (day, kg) = each(
     (january(3), 0),
