@@ -115,6 +115,9 @@ you know which load left,** as when a bad one is sent back. Otherwise the books 
 that's still there, and may lose its OVERDUE warning. What stays keeps its status and its samples,
 so taking a bad load off a passed pile doesn't restore the pass.
 
+`dispose a 5000 #T2` is refused, since `#T2` could be a ticket or a comment. Write `T2` for the
+ticket. A comment straight after a disposal's weight needs a space after its `#`, as in `# wet`.
+
 **Declare your piles.** From a log's first `pile` line on, a load, crush or move is refused unless
 the pile that it tips on was declared on an earlier line. If any pile was declared by the end of the
 day that's asked about, the gate refuses a PILE that wasn't, with exit code 2 and no answer. A log
@@ -187,6 +190,7 @@ These are proved of the library, for every yard and event:
 
 These are proved of a log, whenever it's accepted:
 - Each line is read as the event that it spells out, up to its first word that starts with `#`.
+  If that word follows a disposal's weight, it's a `#` by itself.
 - The yard has recorded each entry once and in order. With `--on`, it has those up to the end of
   that day, and none from after it.
 

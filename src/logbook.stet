@@ -16,6 +16,7 @@ pub type Problem =
   | bad_weight(Text)
   | bad_form(Keyword)
   | unknown_event
+  | ticket_or_comment(Text)
   | refused(Refusal)
 
 pub table Keyword | operands: Str {
@@ -44,6 +45,9 @@ BadLine is Shown {
       :bad_form(keyword) => "expected DATE {keyword.name} {keyword.operands}"
       :unknown_event =>
         "after the date, expected one of: {Keyword.all.map(keyword => keyword.name).join(", ")}"
+      :ticket_or_comment(word) =>
+        "\"{word}\" could be a ticket or a comment. Write a ticket without"
+          + " the #, or put a space after the # for a comment"
       :refused(refusal) => "{refusal}"
     }
 
@@ -182,8 +186,10 @@ pub fn parse_line(line: Str) -> Entry? fails Problem {
     if result is some(entry) { spells(said, entry.date, entry.event) } else { said.size == 0 }
   }
 
-  // A well-formed line is never refused, whatever its comment says.
-  spec is_plain = is_unbroken(line) and are_ascii(said)
+  claim if may_hide_a_ticket(line) { fails }
+
+  // Any other well-formed line is never refused, whatever its comment says.
+  spec is_plain = is_unbroken(line) and are_ascii(said) and not may_hide_a_ticket(line)
 
   claim if is_plain and said.size == 0 { succeeds }
   claim every entry: Entry {
@@ -198,7 +204,14 @@ pub fn parse_line(line: Str) -> Entry? fails Problem {
   date = Date.parse(first) else fail :bad_date(first)
   name = words.get(1) else fail :unknown_event
   keyword = Keyword.from_name(name) else fail :unknown_event
-  Entry { date, event: parse_event(keyword, words[2..]) }
+  event = parse_event(keyword, words[2..])
+
+  // If #T2 meant a ticket, reading it as a comment would take the oldest waste off the books.
+  if event is :dispose(_, _) and start_of_comment(line) is some(word) and word.size > 1 {
+    fail :ticket_or_comment(word)
+  }
+
+  Entry { date, event }
 }
 
 // Looks for any of Unicode's line breaks but LF.
@@ -230,6 +243,14 @@ fn read_words(line: Str) -> List<Str> fails Problem {
   }
 
   words
+}
+
+// Returns the word that begins the line's comment.
+fn start_of_comment(line: Str) -> Str? {
+  claim result == line.word_list().get(words_before_comment(line).size)
+  claim if result is some(word) { word.starts_with("#") }
+
+  line.words().list().first_where(word => word.starts_with("#"))
 }
 
 // Whether a line of the log could have this as one of its names.
@@ -301,6 +322,16 @@ spec fn is_entry_by(line: [u8], day: Date) -> Bool {
 spec fn words_before_comment(line: [u8]) -> [[u8]] {
   words = line.word_list()
   words[..words.find_where(word => word.starts_with("#")) else words.size]
+}
+
+// Whether it's a disposal whose weight is followed by a word that begins with # and has more to it.
+spec fn may_hide_a_ticket(line: [u8]) -> Bool {
+  words = line.word_list()
+  words_before_comment(line).size == 4
+    and words[1] == "dispose"
+    and words.size > 4
+    and words[4].starts_with("#")
+    and words[4].size > 1
 }
 
 spec fn is_unbroken(line: [u8]) -> Bool {

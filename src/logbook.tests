@@ -23,7 +23,10 @@ test "each kind of line is read" {
     ("result S1 fail", Event.lab_result("S1", :failed)),
     ("sell  bay\t300  # to Ann", Event.sell("bay", 300)),
     ("dispose bay 1", Event.dispose("bay", 1)),
-    ("dispose bay 1 #T1", Event.dispose("bay", 1)),
+    ("dispose bay 1 #", Event.dispose("bay", 1)),
+    ("dispose bay 1 # T1", Event.dispose("bay", 1)),
+    ("dispose bay 1 #\t#T1", Event.dispose("bay", 1)),
+    ("dispose bay 1 T1 #wet", Event.dispose_ticket("bay", 1, "T1")),
     ("dispose bay 1 T1", Event.dispose_ticket("bay", 1, "T1")),
     ("pile bay", Event.declare("bay")),
   )
@@ -120,6 +123,15 @@ test "a weight is a whole number of kilograms above zero" {
 }
 
 const two_loads = "2027-01-04 load T1 a 600\n2027-01-06 load T2 a 300\n"
+
+test "a comment that follows a disposal's weight needs a space after its #" {
+  word = each("#T1", "#wet", "##", "#\u{a0}T1")
+  expect parse_line(
+    "2027-01-04 dispose bay 1 {word}{each("", " T1", " # wet")}"
+  ) fails :ticket_or_comment(word)
+  expect parse_line("2027-01-04 dispose bay {word}") fails :bad_form(:dispose)
+  expect parse_line("#2027-01-04 dispose bay 1 {word}") is none
+}
 
 test "whatever marks are stuck to a disposal's ticket, no other batch is taken off" {
   marks = [""] + List.filled_by(94, at => "{Char('!' + u8(at))}") + ["##", "#:", "no.", "№"]
@@ -248,6 +260,7 @@ test "a bad line of any kind stops the replay, whichever day is asked about" {
     "2027-01-06 result S1 fail",
     "2027-01-06 sell c 1",
     "2027-01-06 dispose a 51 T1",
+    "2027-01-06 dispose a 1 #T1",
   )
 
   before = "{awaiting_result}\n2027-01-05 sell b 1\n"
