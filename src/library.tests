@@ -70,6 +70,13 @@ test "another project can replay a log, and is told of a bad line" {
   }
 }
 
+test "another project can replay empty text" {
+  log = each("", " \n")
+  expect rubble.replay(log, permit).gate_room() == 50_000
+  expect rubble.replay_until(log, permit, day).gate_room() == 50_000
+  expect rubble.replay_period(log, permit, day, day).breaches == []
+}
+
 test "another project can account for a period" {
   log = "2027-01-03 load T1 a 50000\n2027-01-04 load T2 a 300\n2027-01-04 dispose a 500\n"
   span = rubble.replay_period(log, permit, day, day.with_day(31))

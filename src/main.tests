@@ -983,6 +983,24 @@ test "any other comment on a load or a disposal is still a comment" with scenari
   })
 }
 
+test "a log of nothing but white space is refused" with scenarios {
+  log = each("", "\n", " \t\r\n\r\n", "\u{feff}", "\u{feff}\n", "\u{a0}\u{c}\u{2028}")
+  with_tool(() => {
+    for question in questions {
+      for on in ["", "--on 2027-01-05"] {
+        expect run_command("{question} {limits} {on}", input: log) == refusal("the log is empty")
+      }
+    }
+  })
+}
+
+test "a log of only comments is an empty yard" with scenarios {
+  question = each(questions)
+  with_tool(() => {
+    expect run_command("{question} {limits}", input: "\n#\n").exit_code == 0
+  })
+}
+
 test "a reader that goes away ends the tool with 141" with scenarios {
   with_tool(() => {
     process = start_command("report yard.log {limits}")
