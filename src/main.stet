@@ -161,6 +161,11 @@ fn print(text: Str) {
 fn run(options: Options) -> u8 {
   claim if succeeds { leaves_out_nothing_after_today(options) }
 
+  // No answer rests on a log that has nothing in it.
+  claim if succeeds {
+    every io.Reader.read_all returned input { input.utf8() is some(log) and not log.is_blank() }
+  }
+
   claim if succeeds and options.command is :period(_, from) {
     any read_period(given, _, first) returned span {
       identical(given, options)
