@@ -40,6 +40,8 @@ was closed, and otherwise 0.
 Every command refuses a log whose last entry is dated after today, unless the `--on` day is at least
 as late. Such a date is probably a slip, and the answer would leave that entry out.
 
+Every command also refuses a log of nothing but white space. Start a new yard's log with a comment.
+
 The gate's PILE has to be one that was declared or tipped on by the end of the day that's asked
 about. Any other word is refused, since it may be a slip, so leave PILE out for bare ground. A pile
 that has been emptied is called new.
@@ -127,7 +129,8 @@ can leave the real one on sale after it has been spoiled.
 ## The library
 Add it to your project with `stet add DIR yards/rubble`, where DIR is this folder. A `Yard` takes
 events and answers questions, and `rubble.replay` and `rubble.replay_until` make one from a log's
-text. None of them reads a file or the clock. This is a whole program:
+text. None of them reads a file or the clock, so they take entries of any date, and empty text is an
+empty yard. This is a whole program:
 
 ```stet
 import time { Date }
@@ -205,7 +208,7 @@ These are proved of a period's figures before they're printed, whenever its log 
 
 These are proved of what the command prints, whenever it gets as far as an answer:
 - The answer is for the log that was read, the two limits and the days that were asked about. It
-  leaves out no entry that's dated after today.
+  leaves out no entry that's dated after today, and the log wasn't empty or all white space.
 - The gate's answer is right word for word. Its figure is the room on the pile that was named, and
   the command ends with 0 for yes and 1 for no. It never answers for a pile that the log hadn't
   declared or tipped on by that day, nor for an undeclared one if any pile has been declared.

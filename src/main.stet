@@ -65,7 +65,9 @@ fn read_books(options: Options, file: cli.FileOrDash) -> Yard {
     }
   }
 
-  claim if succeeds { leaves_out_nothing_after_today(options) }
+  claim if succeeds {
+    leaves_out_nothing_after_today(options) and reads_no_empty_log()
+  }
 
   permit = options.permit()
   log = read_log(file)
@@ -100,7 +102,9 @@ fn read_period(options: Options, file: cli.FileOrDash, from: Str) -> Period {
     }
   }
 
-  claim if succeeds { leaves_out_nothing_after_today(options) }
+  claim if succeeds {
+    leaves_out_nothing_after_today(options) and reads_no_empty_log()
+  }
 
   first_day =
     Date.parse(from) else fail Failure.bad_input("FROM: \"{from}\" isn't a date such as 2027-01-31")
@@ -122,7 +126,11 @@ fn Options.permit(self) -> Permit { Permit { max_waste_kg: @max_kg, max_days: @m
 
 fn read_log(file: cli.FileOrDash) -> Text {
   bytes = io.reader_or_stdin(file.path()).read_all() catch e { fail Failure.bad_input("{e}") }
-  bytes.into_text() else fail Failure.bad_input("the log isn't UTF-8")
+  log = bytes.into_text() else fail Failure.bad_input("the log isn't UTF-8")
+
+  // A copy that failed would otherwise look like an empty yard.
+  if log.is_blank() { fail Failure.bad_input("the log is empty") }
+  log
 }
 
 // An answer for `day` leaves out the entries after it. One that's also after today has a mistyped
@@ -159,11 +167,8 @@ fn print(text: Str) {
 
 // Returns the exit code.
 fn run(options: Options) -> u8 {
-  claim if succeeds { leaves_out_nothing_after_today(options) }
-
-  // No answer rests on a log that has nothing in it.
   claim if succeeds {
-    every io.Reader.read_all returned input { input.utf8() is some(log) and not log.is_blank() }
+    leaves_out_nothing_after_today(options) and reads_no_empty_log()
   }
 
   claim if succeeds and options.command is :period(_, from) {
@@ -213,6 +218,10 @@ spec fn leaves_out_nothing_after_today(options: Options) -> Bool {
       and ((options.on is some(day) and logbook.ends_by(log, day))
         or any today() returned now { logbook.ends_by(log, now) })
   }
+}
+
+spec fn reads_no_empty_log() -> Bool {
+  every io.Reader.read_all returned input { input.utf8() is some(log) and not log.is_blank() }
 }
 
 fn report_error(exit_code: u8, message: Str) -> u8 {

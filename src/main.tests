@@ -71,7 +71,8 @@ test "an empty yard's report is for today, in the local time zone" with scenario
     """
 
   with_tool(time_zone, () => {
-    expect run_command("report - {limits}") == CommandResult { stdout: expected }
+    expect run_command("report - {limits}", input: "# A new yard")
+      == CommandResult { stdout: expected }
   })
 }
 

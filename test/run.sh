@@ -29,6 +29,10 @@ expect_exit 1 "$PROGRAM" gate log 401 --max-kg 1000 --max-days 10
 expect_exit 2 "$PROGRAM" report missing --max-kg 1000 --max-days 10
 expect_text err 'no such file or folder'
 
+: > empty
+expect_exit 2 "$PROGRAM" gate empty 400 --max-kg 1000 --max-days 10
+expect_text err 'the log is empty'
+
 # A yes that couldn't be printed mustn't look like a yes.
 if [ -w /dev/full ]; then
   expect_exit 3 sh -c '"$PROGRAM" gate log 400 --max-kg 1000 --max-days 10 > /dev/full'
