@@ -1,11 +1,7 @@
 # Notes
 
 ## Open questions about the spec
-- Is it right that a crushed load takes a passed pile off sale? The ticket that added crushed loads
-  says that a pile's "status stays as it was", but its examples are all waste. On product, that
-  would sell untested material, against SPEC.md and rule 3. So the pile becomes `waste, untested`,
-  even if the load is the yard's own road base coming back. Likewise, by rule 4, a sample that was
-  taken before the load came can no longer pass the pile.
+None.
 
 ## Rules that must always hold
 1. No kilogram appears or vanishes. All that came in is in a pile, was sold or was sent away.
@@ -64,7 +60,6 @@
 - After a fail, the pile's other samples at the lab can only fail it, so it takes a later sample to
   pass it.
 - Product stays on sale while a sample is at the lab.
-- A fail doesn't undo earlier sales.
 - A disposal that names a ticket is refused if the pile holds less of that ticket, and the message
   says how much it holds. That's 0 kg if the ticket or the pile is unknown.
 - A pile exists from when something is tipped on it until it's empty, and then its name starts

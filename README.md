@@ -109,8 +109,14 @@ anything but product to it makes all of it waste again. NOTES.md has the finer r
 
 **A crushed load is untested waste.** On bare ground it starts a pile that's ready for a sample, and
 a pile of waste keeps the status that it had. A passed pile becomes `waste, untested`, and is off
-sale until it passes again. A sample that was taken before the load came can't pass the pile, so
-take a new one.
+sale until it passes again, even if the load is the yard's own road base coming back. A sample that
+was taken before the load came can only fail the pile, so take a new one.
+
+**A fail names no earlier sales,** and doesn't undo them. It only changes the piles that are still
+in the yard, so look through the log yourself for what was sold from the sampled material.
+
+**A log that's cut short may go unnoticed.** Unless it's empty or ends in a bad line, what's left is
+taken for the whole log. A last line that's cut inside its weight is read as a lighter one.
 
 The oldest batches leave a pile first, unless a disposal names a ticket. **Name the ticket whenever
 you know which load left,** as when a bad one is sent back. Otherwise the books take off older waste
