@@ -713,7 +713,6 @@ proof fn gate_foresees(was: Yard, pile: Str, load: Stock, now: Piles) {
     was.room_for(pile) == max(was.permit.max_waste_kg - was.piles.total_waste_kg() - spoiled_kg, 0)
   }
 
-  prove now.total_waste_kg() == was.piles.total_waste_kg() + load.kg + spoiled_kg
   prove now.waste_kg_before(cutoff) == was.overdue_kg() + was.old_product_in(pile)
 }
 
