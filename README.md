@@ -229,6 +229,8 @@ These are proved of what the command prints, whenever it gets as far as an answe
 The proofs stop at these, which are only tested:
 - That a whole log is accepted just when all of its lines are good, even those after the `--on` day.
   A single well-formed line is proved to be read if its names are in ASCII and it has no line break.
+- That a command does answer when the log isn't empty or dated too late, and that a bad line is
+  reported ahead of a late date.
 - The refusal of control characters, invisible ones and stray line breaks, that the gate's PILE
   means the same pile as it would in the log, and the wording and figures of every error.
 - The order in which batches are listed, and the tables' headings and layout.
