@@ -37,6 +37,9 @@ Without `--on`, the answer is for today in the local time zone. The exit code is
 no, 2 for a mistake in the options or the log, 3 if output was lost, 141 if it went to a pipe that
 was closed, and otherwise 0.
 
+A report describes the end of one day, so earlier breaches are only in a period. Waste that's
+already overdue doesn't close the gate, which only warns of it.
+
 Every command refuses a log whose last entry is dated after today, unless the `--on` day is at least
 as late. Such a date is probably a slip, and the answer would leave that entry out.
 
