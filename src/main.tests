@@ -1009,3 +1009,131 @@ test "a reader that goes away ends the tool with 141" with scenarios {
     expect process.wait_for_exit(1m) == 141
   })
 }
+
+const mistyped_year = "2026-12-28 load T1 a 5000\n9026-12-30 load T2 a 600\n"
+
+test "without --on, a late entry is refused, and a bad line ahead of it" with scenarios {
+  question = each(questions)
+  with_tool(() => {
+    expect run_command("{question} {limits}", input: mistyped_year)
+      == refusal("today is 2027-01-08, but the log has already reached 9026-12-30")
+    expect run_command("{question} {limits}", input: "{mistyped_year}9026-12-30 sell a 1")
+      == refusal("line 3: pile a counts as waste, so it can't be sold")
+  })
+}
+
+test "an --on day that's as late as the last entry gets its answer" with scenarios {
+  stdout = """
+    Yes: there's room for 54,400 kg on a pile of waste or on bare ground
+    OVERDUE: 5,000 kg of waste has been held for more than 90 days
+
+    """
+
+  with_tool(() => {
+    expect run_command("gate - 54400 {limits} --on 9026-12-30", input: mistyped_year)
+      == CommandResult { stdout }
+  })
+}
+
+test "a # only begins a comment at the start of a word" with scenarios {
+  log = "\u{feff}# December\r\n2026-12-01\tload T1 bay#1 6000\r\n\r\n"
+    + "2026-12-02 load T2 bay#2 4000 #wet\r\n2026-12-03 crush bay#1 bay#1 5999\r\n"
+    + "2026-12-03 crush bay#2 bay#2 4000\r\n2026-12-03 dispose bay#2 100 #\r\n"
+
+  stdout = """
+    Batch  Arrived        Age    Weight  Pile   Status
+    T1     2026-12-01  2 days  6,000 kg  bay#1  waste, not crushed
+    T2     2026-12-02   1 day  3,900 kg  bay#2  waste, untested
+
+    """
+
+  with_tool(() => {
+    expect run_command("batches - {limits} --on 2026-12-03", input: log) == CommandResult { stdout }
+  })
+}
+
+test "an entry that's commented out doesn't make the log late" with scenarios {
+  log = "# A new yard\n\n#9026-12-30 load T1 a 5000\n"
+
+  stdout = """
+    Yard on 2026-12-31
+    Waste held:      0 kg of 60,000 kg
+    Gate can accept: 60,000 kg
+    May be sold:     nothing
+    Needs sampling:  nothing
+
+    Delivered 0 kg = on site 0 kg + sold 0 kg + disposed of 0 kg
+
+    """
+
+  with_tool(() => {
+    expect run_command("report - {limits} --on 2026-12-31", input: log) == CommandResult { stdout }
+  })
+}
+
+test "a fail reaches only what was sampled, and a second sample doesn't undo it" with scenarios {
+  log = """
+    2026-09-01 load T1 type1 20000 crushed
+    2026-09-01 sample S1 type1
+    2026-09-04 result S1 pass
+    2026-12-01 move type1 bay2 3000
+    2026-12-02 sample S2 type1
+    2026-12-02 sample S3 type1
+    2026-12-03 move type1 bay3 5000
+    2026-12-07 result S2 fail
+    2026-12-08 result S3 pass
+    """
+
+  stdout = """
+    Yard on 2026-12-08
+    Waste held:      17,000 kg of 60,000 kg
+    Gate can accept: 43,000 kg
+    May be sold:     bay2 (3,000 kg)
+    Needs sampling:  nothing
+
+    Pile      Weight   Oldest  Status
+    bay2    3,000 kg  98 days  product
+    bay3    5,000 kg  98 days  waste, failed
+    type1  12,000 kg  98 days  waste, failed
+
+    OVERDUE: 17,000 kg of waste has been held for more than 90 days
+    Batch  Arrived         Age     Weight  Pile   Status
+    T1     2026-09-01  98 days   5,000 kg  bay3   waste, failed
+    T1     2026-09-01  98 days  12,000 kg  type1  waste, failed
+
+    Delivered 20,000 kg = on site 20,000 kg + sold 0 kg + disposed of 0 kg
+
+    """
+
+  with_tool(() => {
+    expect run_command("report - {limits} --on 2026-12-08", input: log) == CommandResult { stdout }
+  })
+}
+
+test "nothing is overdue in a period under the longest permit" with scenarios {
+  log = "0001-01-01 load T1 a 5000\n2026-12-30 load T2 a 600\n2026-12-30 dispose a 600\n"
+  permit = "--max-kg 5000 --max-days {Int.max_value()}"
+
+  stdout = """
+    Yard from 2026-12-01 to 2026-12-31
+    Most waste held: 5,600 kg of 5,000 kg, on 2026-12-30
+
+    Movement          Waste  Product
+    At the start   5,000 kg     0 kg
+    Delivered       +600 kg     0 kg
+    Passed             0 kg     0 kg
+    Back to waste      0 kg     0 kg
+    Sold               0 kg     0 kg
+    Disposed of     -600 kg     0 kg
+    At the end     5,000 kg     0 kg
+
+    Breach      From        To           Worst  Began
+    over limit  2026-12-30  2026-12-30  600 kg  line 2
+
+    """
+
+  with_tool(() => {
+    expect run_command("period - 2026-12-01 {permit} --on 2026-12-31", input: log)
+      == CommandResult { stdout }
+  })
+}
