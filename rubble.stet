@@ -5,6 +5,7 @@ pub module
 
 import time { Date }
 import ./src/breaches
+import ./src/events
 import ./src/logbook
 import ./src/movements
 import ./src/period
@@ -16,8 +17,8 @@ import ./src/yard
 pub type Yard = yard.Yard
 pub type Permit = yard.Permit
 pub type Days = yard.Days
-pub type Event = yard.Event
-pub type Refusal = yard.Refusal
+pub type Event = events.Event
+pub type Refusal = events.Refusal
 
 pub type Piles = piles.Piles
 pub type Pile = piles.Pile

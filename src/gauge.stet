@@ -2,10 +2,11 @@
 // after every entry, when adding up each batch or even each pile would take too long.
 import sorted { SortedMap }
 import time { Date }
+import ./events { Event, Refusal }
 import ./movements { Split, can_follow }
 import ./piles { Pile, Piles }
 import ./stock { Kg }
-import ./yard { Event, Permit, Refusal, Yard }
+import ./yard { Permit, Yard }
 
 pub type Gauge { pub readonly books: Yard, shares: Shares = Shares {} }
   claim every name: Text {

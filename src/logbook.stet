@@ -1,10 +1,11 @@
 // Reads a yard's log, which has one event on each line, and replays it.
 import time { Date }
 import unicode
+import ./events { Event, Refusal }
 import ./period { Account, Period }
 import ./quality { Verdict }
 import ./stock { Weight }
-import ./yard { Event, Permit, Refusal, Yard }
+import ./yard { Permit, Yard }
 
 pub data Entry { date: Date, event: Event }
 

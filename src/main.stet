@@ -4,11 +4,12 @@ import io
 import system
 import time { Date }
 import zone
+import ./events { Refusal, names_pile }
 import ./logbook
 import ./period { Period }
 import ./report
 import ./stock { Kg, Weight }
-import ./yard { Days, Permit, Refusal, Yard }
+import ./yard { Days, Permit, Yard }
 
 // Replays a recycling yard's log, to say what counts as waste and whether a load may come in.
 data Options {
@@ -146,7 +147,7 @@ fn check_later_entries(log: Str, day: Date) {
 
 // The log takes any name until piles are declared, but at the gate a new one may be a stray word.
 fn check_pile(books: Yard, name: Str) {
-  claim succeeds == (books.may_tip_on(name) and yard.names_pile(books.recorded(), name))
+  claim succeeds == (books.may_tip_on(name) and names_pile(books.recorded(), name))
 
   if not books.may_tip_on(name) { fail Failure.bad_input("{Refusal.not_declared(name)}") }
   if not books.knows_pile(name) {
@@ -188,7 +189,7 @@ fn run(options: Options) -> u8 {
         :gate(_, kg, pile) => io.printed() == report.gate(books, kg, pile)
           and result == if kg <= books.room_for(pile) { 0 } else { 1 }
           and if pile is some(name) {
-            books.may_tip_on(name) and yard.names_pile(books.recorded(), name)
+            books.may_tip_on(name) and names_pile(books.recorded(), name)
           }
         :period(_, _) => false
       }

@@ -2,13 +2,14 @@
 import random
 import time { Date }
 import ./breaches { Breach, BreachKind }
+import ./events { Event }
 import ./gauge { Gauge }
 import ./logbook
 import ./movements { Split }
 import ./period { Peak, Period }
 import ./quality { Verdict }
 import ./report
-import ./yard { Event, Permit, Yard }
+import ./yard { Permit, Yard }
 
 const max_waste_kg = 12
 const max_days = 3

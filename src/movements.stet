@@ -1,5 +1,5 @@
 // How a yard's waste and product went from one pair of weights to another.
-import ./yard { Event }
+import ./events { Event }
 
 // A weight, by what it counts as.
 pub data Split { waste_kg: Int, product_kg: Int }

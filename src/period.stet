@@ -1,9 +1,10 @@
 // The account of a yard over some days: what came and went, and when the permit was broken.
 import time { Date }
 import ./breaches { Breach, BreachKind, Breaches, Occasion, YardAt }
+import ./events { Event, Refusal }
 import ./gauge { Gauge }
 import ./movements { Movements, Split }
-import ./yard { Event, Permit, Refusal, Yard }
+import ./yard { Permit, Yard }
 
 // It runs from the start of its first day to the end of its last.
 pub type Period {

@@ -1,5 +1,6 @@
 // A yard's books. Record what happened, in order, and then ask about the result.
 import time { Date }
+import ./events { Event, Refusal, kg_drawn, kg_tipped, names_pile }
 import ./piles { Holding, Pile, Piles, bare_ground, is_in_order }
 import ./quality { Quality, Verdict, grade }
 import ./stock { Batch, Kg, Stock, Weight }
@@ -8,52 +9,6 @@ pub type Days = Int where it >= 0
 
 // How much waste the yard may hold at once, and for how long after it arrived.
 pub data Permit { max_waste_kg: Kg, max_days: Days }
-
-pub type Event =
-  | load(ticket: Text, pile: Text, kg: Weight)
-  | load_crushed(ticket: Text, pile: Text, kg: Weight)  // It needs no crushing, but is untested.
-  | crush(source: Text, target: Text, kg: Weight)
-  | move(source: Text, target: Text, kg: Weight)
-  | sample(sample: Text, pile: Text)
-  | lab_result(sample: Text, verdict: Verdict)
-  | sell(pile: Text, kg: Weight)
-  | dispose(pile: Text, kg: Weight)  // It leaves the yard without being sold as product.
-  | dispose_ticket(pile: Text, kg: Weight, ticket: Text)  // That load leaves, and not the oldest.
-  | declare(pile: Text)  // From the first of these on, only a declared pile can be tipped on.
-
-pub type Refusal =
-  | out_of_order(latest: Date)
-  | ticket_reused(ticket: Text)
-  | total_too_large
-  | not_declared(pile: Text)
-  | no_such_pile(pile: Text)
-  | not_enough(pile: Text, held: Int)
-  | not_enough_of_ticket(pile: Text, ticket: Text, held: Int)
-  | not_crushed(pile: Text)
-  | sample_reused(sample: Text)
-  | no_such_sample(sample: Text)
-  | result_repeated(sample: Text)
-  | still_waste(pile: Text)
-
-Refusal is Shown {
-  fn text(self) -> Text {
-    match self {
-      :out_of_order(latest) => "the log has already reached {latest}"
-      :ticket_reused(ticket) => "ticket {ticket} has already been used"
-      :total_too_large => "the total delivered is too large to count"
-      :not_declared(pile) => "pile {pile} hasn't been declared"
-      :no_such_pile(pile) => "there's nothing in pile {pile}"
-      :not_enough(pile, held) => "pile {pile} holds only {held.with_commas()} kg"
-      :not_enough_of_ticket(pile, ticket, held) =>
-        "pile {pile} holds {held.with_commas()} kg of ticket {ticket}"
-      :not_crushed(pile) => "pile {pile} has uncrushed rubble in it, so it can't be sampled"
-      :sample_reused(sample) => "sample {sample} has already been taken"
-      :no_such_sample(sample) => "sample {sample} was never taken"
-      :result_repeated(sample) => "sample {sample} already has a result"
-      :still_waste(pile) => "pile {pile} counts as waste, so it can't be sold"
-    }
-  }
-}
 
 type SampleState = at_lab | reported
 
@@ -292,12 +247,8 @@ pub fn Yard.record(edit self, date: Date, event: Event) fails Refusal {
   }
 
   if date < @today { fail :out_of_order(@today) }
-  if event is :load(_, target, _)
-      | :load_crushed(_, target, _)
-      | :crush(_, target, _)
-      | :move(_, target, _) {
-    if not @may_tip_on(target) { fail :not_declared(target) }
-  }
+  tipped_on = event.target()
+  if tipped_on is some(pile) and not @may_tip_on(pile) { fail :not_declared(pile) }
 
   match event {
     :load(ticket, pile, kg) => @receive(date, ticket, pile, kg, Quality.of_rubble())
@@ -334,10 +285,13 @@ pub fn Yard.record(edit self, date: Date, event: Event) fails Refusal {
       @piles.remove(pile, batch, kg)
       @disposed_kg += kg
     }
-    :declare(pile) => @declared.add(pile)
+    :declare(pile) => {
+      @declared.add(pile)
+      @named.add(pile)
+    }
   }
 
-  note_pile(edit @named, event)
+  if tipped_on is some(pile) { @named.add(pile) }
   @today = date
   @history.events = proof_only(@history.events + [(date, event)])
 }
@@ -511,36 +465,14 @@ spec fn gate_is_borne_out(was: Yard, kg: Int, pile: Str, now: Piles) -> Bool {
     and made_overdue == was.old_product_in(pile)
 }
 
-// Whether any of these events declared the pile, or tipped something on it.
-pub spec fn names_pile(events: [(Date, Event)], name: Text) -> Bool {
-  any (_, event) in events { event == :declare(name) or kg_tipped(event, name) > 0 }
-}
-
-spec fn are_the_piles_named(names: Set<Text>, events: [(Date, Event)]) -> Bool {
+spec fn are_the_piles_named(names: Set<Text>, recorded: [(Date, Event)]) -> Bool {
   opaque
 
-  every name: Text { names.has(name) == names_pile(events, name) }
+  every name: Text { names.has(name) == names_pile(recorded, name) }
 }
 
 spec fn can_be_sampled(piles: Piles, name: Text) -> Bool {
   piles.by_name.get(name) is some(pile) and pile.quality.status != :rubble
-}
-
-spec fn kg_tipped(event: Event, name: Text) -> Int {
-  match event {
-    :load(_, target, kg) | :load_crushed(_, target, kg) if target == name => kg
-    :crush(_, target, kg) | :move(_, target, kg) if target == name => kg
-    else => 0
-  }
-}
-
-spec fn kg_drawn(event: Event, name: Text) -> Int {
-  match event {
-    :crush(source, _, kg) | :move(source, _, kg) if source == name => kg
-    :sell(source, kg) | :dispose(source, kg) if source == name => kg
-    :dispose_ticket(source, kg, _) if source == name => kg
-    else => 0
-  }
 }
 
 // A batch only leaves the pile that's drawn from, and only joins the one that's tipped on.
@@ -714,19 +646,6 @@ proof fn gate_foresees(was: Yard, pile: Str, load: Stock, now: Piles) {
   }
 
   prove now.waste_kg_before(cutoff) == was.overdue_kg() + was.old_product_in(pile)
-}
-
-fn note_pile(edit named: Set<Text>, event: Event) {
-  claim every name: Text {
-    named.has(name)
-      == ((old named).has(name) or event == :declare(name) or kg_tipped(event, name) > 0)
-  }
-
-  match event {
-    :load(_, pile, _) | :load_crushed(_, pile, _) | :declare(pile) => named.add(pile)
-    :crush(_, pile, _) | :move(_, pile, _) => named.add(pile)
-    else => {}
-  }
 }
 
 fn Yard.take_sample(edit self, sample: Str, name: Str) fails Refusal {
