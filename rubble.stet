@@ -1,5 +1,5 @@
-// The library, as another project sees it. A type's public methods come with it, and src/yard.stet
-// has the main ones.
+// The library, as another project sees it. A type's public methods come with it, and the main ones
+// are in src/yard.stet and src/yard/.
 
 pub module
 
