@@ -61,6 +61,14 @@ Refusal is Shown {
 
 // Claims about events are in terms of these.
 
+// A load through the gate, whether or not it came crushed.
+pub data Load { ticket: Text, pile: Text, kg: Weight }
+
+pub spec fn as_load(event: Event) -> Load? {
+  :load(ticket, pile, kg) | :load_crushed(ticket, pile, kg) = event else return none
+  Load { ticket, pile, kg }
+}
+
 pub spec fn kg_tipped(event: Event, name: Text) -> Int {
   match event {
     :load(_, target, kg) | :load_crushed(_, target, kg) if target == name => kg

@@ -2,7 +2,7 @@
 // after every entry, when adding up each batch or even each pile would take too long.
 import sorted { SortedMap }
 import time { Date }
-import ./events { Event, Refusal }
+import ./events { Event, Refusal, kg_drawn, kg_tipped }
 import ./movements { Split, can_follow }
 import ./piles { Pile, Piles }
 import ./stock { Kg }
@@ -231,13 +231,8 @@ spec fn cutoff_day(books: Yard) -> Int {
 }
 
 spec fn may_change(piles: Piles, event: Event, name: Text) -> Bool {
-  match event {
-    :load(_, pile, _) | :load_crushed(_, pile, _) => pile == name
-    :sell(pile, _) | :dispose(pile, _) | :dispose_ticket(pile, _, _) => pile == name
-    :crush(source, target, _) | :move(source, target, _) => source == name or target == name
-    :lab_result(sample, _) => piles.is_touched(name, sample)
-    :sample(_, _) | :declare(_) => false
-  }
+  if event is :lab_result(sample, _) { return piles.is_touched(name, sample) }
+  kg_tipped(event, name) > 0 or kg_drawn(event, name) > 0
 }
 
 spec fn Shares.waste_kg_in(self, name: Str) -> Int { @by_name.get(name)?.waste_kg else 0 }

@@ -1,6 +1,6 @@
 // A yard's books. Record what happened, in order, and then ask about the result.
 import time { Date }
-import ./events { Event, Refusal, kg_drawn, kg_tipped, names_pile }
+import ./events { Event, Refusal, as_load, kg_drawn, kg_tipped, names_pile }
 import ./piles { Holding, Pile, Piles, bare_ground, is_in_order }
 import ./quality { Quality, Verdict, grade }
 import ./stock { Batch, Kg, Stock, Weight }

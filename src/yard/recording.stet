@@ -4,193 +4,44 @@ part of yard
 // Records one event, or fails with the reason why it can't be taken. A load that broke the permit
 // is recorded like any other, since the books have to show what's on the ground.
 pub fn Yard.record(edit self, date: Date, event: Event) fails Refusal {
-  claim if fails { identical(self, old self) }
+  spec was = old self
 
+  // Weight is conserved to the kilogram through every move.
+  claim if succeeds { totals_follow(was, event, self) }
+  claim if succeeds { pile_weights_follow(was.piles, event, @piles) } by { cases event }
+
+  // Moving or crushing waste never restarts its storage clock.
+  claim if succeeds { no_clock_restarts(was.piles, date, event, @piles) } by { cases event }
+
+  // Adding untested material to a passed pile blocks sales from it until it passes again.
+  claim if succeeds { product_has_passed(was.piles, event, @piles) } by { cases event }
+  claim if succeeds and event is :sell(pile, _) { was.piles.is_product(pile) }
+
+  // An event is taken just when it could have happened, and otherwise changes nothing.
+  claim succeeds == (date >= was.today and could_happen(was, event))
+  claim if fails { identical(self, was) }
   claim if succeeds {
-    old @today <= date and @today == date and @permit == old @permit
+    @follows(was.on(date), event) and names_are_kept(was, event, self)
   }
 
-  claim if succeeds { @recorded() == (old self).recorded() + [(date, event)] }
+  claim only_declared_piles_gain(was, @piles)
 
-  // What's in a pile can always be sent away, or crushed or moved to where tipping is allowed.
-  claim if event is :dispose(source, kg) {
-    succeeds == (date >= old @today and kg <= (old @piles).kg_in(source))
-  }
+  // Where each batch goes.
+  claim if succeeds { batches_stay_put(was.piles, event, @piles) } by { cases event }
+  claim if succeeds { right_batches_leave(was.piles, event, @piles) } by { cases event }
+  claim if succeeds { ages_follow(was, date, event, @piles) } by { cases event }
 
-  claim if event is :crush(source, target, kg) | :move(source, target, kg) {
-    succeeds
-      == (date >= old @today and kg <= (old @piles).kg_in(source) and (old self).may_tip_on(target))
-  }
+  // What's known about each pile.
+  claim if succeeds { status_is_worst_part(was.piles, event, @piles) } by { cases event }
+  claim if succeeds { cover_is_complete(was.piles, event, @piles) } by { cases event }
+  claim if succeeds { samples_follow_material(was.piles, event, @piles) } by { cases event }
+  claim if succeeds { crushed_load_blocks_no_sample(was.piles, event, @piles) }
 
-  // A ticket's material can be sent away from a pile, up to the weight of it that lies there.
-  claim if event is :dispose_ticket(pile, kg, ticket) {
-    spec is_there = any batch: Batch {
-      batch.ticket == ticket and kg <= (old @piles).kg_at(pile, batch)
-    }
-
-    succeeds == (date >= old @today and is_there)
-  }
-
-  // That never changes another batch's weight, age or place, or the same batch in another pile.
-  claim if event is :dispose_ticket(pile, _, ticket) {
-    every name: Text {
-      every batch: Batch {
-        (name == pile and batch.ticket == ticket)
-          or @piles.kg_at(name, batch) == (old @piles).kg_at(name, batch)
-      }
-    }
-  }
-
-  // A load is recorded even if it breaks the permit, so the books never hide one.
-  claim if event is :load(ticket, pile, kg) | :load_crushed(ticket, pile, kg) {
-    succeeds
-      == (date >= old @today
-        and (old self).may_tip_on(pile)
-        and not (old @tickets).has(ticket)
-        and old @delivered_kg + kg <= Int.max_value())
-  }
-
-  // Any pile that has all been crushed can be sampled, and each sample gets one result.
-  claim if event is :sample(sample, pile) {
-    succeeds
-      == (date >= old @today
-        and can_be_sampled(old @piles, pile)
-        and not (old @samples).has(sample))
-  }
-
-  claim if event is :lab_result(sample, _) {
-    succeeds == (date >= old @today and (old @samples).get(sample) == :at_lab)
-  }
-
-  // A pile can always be declared, even again, and it stays declared.
-  claim if event is :declare(_) { succeeds == (date >= old @today) }
-  claim if succeeds {
-    every name: Text {
-      @declared.has(name)
-        == ((old @declared).has(name) or (event is :declare(pile) and pile == name))
-    }
-  }
-
-  // Once piles are declared, no other name gains anything.
-  claim if (old @declared).size > 0 {
-    every name: Text {
-      (old @declared).has(name) or @piles.kg_in(name) <= (old @piles).kg_in(name)
-    }
-  }
-
-  // No ticket or sample is forgotten, so its name can't be used again.
-  claim if succeeds {
-    every ticket: Text {
-      @tickets.has(ticket)
-        == ((old @tickets).has(ticket)
-          or (event is :load(used, _, _) | :load_crushed(used, _, _) and used == ticket))
-    }
-  }
-
-  claim if succeeds {
-    every sample: Text {
-      match event {
-        :sample(taken, _) if taken == sample => @samples.get(sample) == :at_lab
-        :lab_result(reported, _) if reported == sample => @samples.get(sample) == :reported
-        else => @samples.get(sample) == (old @samples).get(sample)
-      }
-    }
-  }
-
-  claim @delivered_kg
-    == old @delivered_kg
-      + if succeeds and event is :load(_, _, kg) | :load_crushed(_, _, kg) { kg } else { 0 }
-  claim @disposed_kg
-    == old @disposed_kg
-      + if succeeds and event is :dispose(_, kg) | :dispose_ticket(_, kg, _) { kg } else { 0 }
-
-  // Each pile gains or loses just what the event says.
-  claim if succeeds {
-    every name: Text {
-      @piles.kg_in(name)
-        == (old @piles).kg_in(name) + kg_tipped(event, name) - kg_drawn(event, name)
-    }
-  } by {
-    cases event
-  }
-
-  // A batch includes its date, so no clock restarts. Only a load adds to a batch, which is dated
-  // that day, and only what leaves the yard takes from one.
-  claim if succeeds {
-    every batch: Batch {
-      spec gain = @piles.kg_of(batch) - (old @piles).kg_of(batch)
-      match event {
-        :load(ticket, _, kg) | :load_crushed(ticket, _, kg) =>
-          gain == 0 or (gain == kg and batch.ticket == ticket and batch.arrived == date)
-        :sell(_, _) | :dispose(_, _) | :dispose_ticket(_, _, _) => gain <= 0
-        else => gain == 0
-      }
-    }
-  } by {
-    cases event
-  }
-
-  // Old waste can't slip off the overdue list by changing places with a batch in another pile.
-  claim if succeeds { batches_stay_put(old @piles, event, @piles) } by { cases event }
-
-  // Unless a ticket is named, nothing leaves a pile while an older batch stays behind.
-  claim if succeeds
-      and event is :crush(source, _, _)
-        | :move(source, _, _)
-        | :sell(source, _)
-        | :dispose(source, _) {
-    oldest_left_first(old @piles, source, @piles)
-  } by {
-    cases event
-  }
-
-  // So the weight in each pile that's older than any given day is known without looking at batches.
-  claim if succeeds {
-    every name: Text {
-      every day: Int {
-        @piles.kg_before(name, day)
-          == (old @piles).kg_before(name, day) + (old self).kg_gained_before(date, event, name, day)
-      }
-    }
-  } by {
-    cases event
-  }
-
-  // Product can be sold, and nothing else can.
-  claim if event is :sell(pile, kg) {
-    succeeds
-      == (date >= old @today and (old @piles).is_product(pile) and kg <= (old @piles).kg_in(pile))
-  }
-
-  claim @sold_kg == old @sold_kg + if succeeds and event is :sell(_, kg) { kg } else { 0 }
-
-  claim if succeeds { product_has_passed(old @piles, event, @piles) } by { cases event }
-  claim if succeeds { cover_is_complete(old @piles, event, @piles) } by { cases event }
-  claim if succeeds { status_is_worst_part(old @piles, event, @piles) } by { cases event }
-  claim if succeeds { samples_follow_material(old @piles, event, @piles) } by { cases event }
-
-  // No shuffling can hide waste from the permit. It has to pass a test or be sent away.
-  claim if succeeds
-      and event is not :lab_result(_, :passed) | :dispose(_, _) | :dispose_ticket(_, _, _) {
-    every batch: Batch { @piles.waste_kg_of(batch) >= (old @piles).waste_kg_of(batch) }
-  }
-
-  claim if succeeds and event is :load(_, pile, kg) | :load_crushed(_, pile, kg) {
-    gate_is_borne_out((old self).on(date), kg, pile, @piles)
-  }
-
-  // A crushed load never stops a pile from being sampled, and a pile that it starts can be.
-  claim if succeeds and event is :load_crushed(_, pile, _) {
-    every name: Text {
-      can_be_sampled(@piles, name)
-        == (can_be_sampled(old @piles, name) or (name == pile and (old @piles).kg_in(name) == 0))
-    }
-  }
-
-  // All of it counts as waste, in a batch whose clock starts that day.
-  claim if succeeds and event is :load_crushed(ticket, _, kg) {
-    spec batch = Batch { arrived: date, number: (old @tickets).size, ticket }
-    @waste_kg() >= (old self).waste_kg() + kg and @piles.waste_kg_of(batch) >= kg
+  // What counts toward the permit.
+  claim if succeeds { no_waste_is_hidden(was.piles, event, @piles) }
+  claim if succeeds { crushed_load_is_waste(was, date, event, self) }
+  claim if succeeds and as_load(event) is some(load) {
+    gate_is_borne_out(was.on(date), load.kg, load.pile, @piles)
   }
 
   if date < @today { fail :out_of_order(@today) }
