@@ -6,20 +6,20 @@ import ./events { Event, Refusal, kg_drawn, kg_tipped }
 import ./movements { Split, can_follow }
 import ./piles { Pile, Piles }
 import ./stock { Kg }
-import ./yard { Permit, Yard }
+import ./yard { Permit, Yard, earliest_date }
 
 pub type Gauge { pub readonly books: Yard, shares: Shares = Shares {} }
   claim every name: Text {
-    @shares.is_right_about(@books.piles, name, cutoff_day(@books))
+    @shares.is_right_about(@books.piles, name, dated_cutoff(@books))
   }
-  claim @shares.has_none_due(cutoff_day(@books))
+  claim @shares.has_none_due(dated_cutoff(@books))
 
 pub fn Gauge.new(permit: Permit) -> Gauge { Gauge { books: Yard.new(permit) } }
 
 pub fn Gauge.waste_kg(self) -> Int {
   claim result == @books.waste_kg()
 
-  proof @shares.add_up_to(@books.piles, cutoff_day(@books))
+  proof @shares.add_up_to(@books.piles, dated_cutoff(@books))
   @shares.waste_kg
 }
 
@@ -33,7 +33,7 @@ pub fn Gauge.held(self) -> Split {
 pub fn Gauge.overdue_kg(self) -> Int {
   claim result == @books.overdue_kg()
 
-  proof @shares.add_up_to(@books.piles, cutoff_day(@books))
+  proof @shares.add_up_to(@books.piles, dated_cutoff(@books))
   @shares.overdue_kg
 }
 
@@ -54,7 +54,7 @@ pub fn Gauge.record(edit self, event: Event) fails Refusal {
   changes = @changes(event)
   @books.record(@books.today, event)
   cutoff = cutoff_of(@books)
-  prove cutoff.day_number() == cutoff_day(old @books)
+  prove cutoff.day_number() == dated_cutoff(old @books)
   prove every change in changes {
     change.old_kg == @books.piles.kg_before(change.pile, cutoff.day_number())
   } by {
@@ -92,9 +92,9 @@ pub fn Gauge.record(edit self, event: Event) fails Refusal {
 
 // Material is old if it arrived before this day. If it's also waste, it's overdue.
 fn cutoff_of(books: Yard) -> Date {
-  claim result.day_number() == cutoff_day(books)
+  claim result.day_number() == dated_cutoff(books)
 
-  books.today.plus_days(-books.permit.max_days) else Date { year: 0, month: 1, day: 1 }
+  books.today.plus_days(-books.permit.max_days) else earliest_date
 }
 
 // A pile that an event may change, and the weight of old material that it would then hold.
@@ -103,8 +103,8 @@ data Change { pile: Text, old_kg: Int }
 fn Gauge.changes(self, event: Event) -> List<Change> {
   claim every change in result {
     change.old_kg
-      == @books.piles.kg_before(change.pile, cutoff_day(@books))
-        + @books.kg_gained_before(@books.today, event, change.pile, cutoff_day(@books))
+      == @books.piles.kg_before(change.pile, dated_cutoff(@books))
+        + @books.kg_gained_before(@books.today, event, change.pile, dated_cutoff(@books))
   }
 
   claim every name: Text {
@@ -137,14 +137,14 @@ fn Gauge.changes(self, event: Event) -> List<Change> {
 
 fn Gauge.change(self, pile: Str, old_kg_gained: Int) -> Change {
   claim result.pile == pile
-    and result.old_kg == @books.piles.kg_before(pile, cutoff_day(@books)) + old_kg_gained
+    and result.old_kg == @books.piles.kg_before(pile, dated_cutoff(@books)) + old_kg_gained
 
   Change { pile, old_kg: @shares.old_kg_in(pile) + old_kg_gained }
 }
 
 // The oldest batches leave first.
 fn Gauge.old_kg_drawn(self, pile: Str, kg: Int) -> Int {
-  claim result == min(kg, @books.piles.kg_before(pile, cutoff_day(@books)))
+  claim result == min(kg, @books.piles.kg_before(pile, dated_cutoff(@books)))
 
   min(kg, @shares.old_kg_in(pile))
 }
@@ -226,9 +226,9 @@ fn Shares.age(edit self, piles: Piles, cutoff: Date) {
 
 // The claims above are in terms of these.
 
-spec fn cutoff_day(books: Yard) -> Int {
-  max(books.today.day_number() - books.permit.max_days, -719_528)
-}
+// The yard's cutoff day, kept within the calendar so that `cutoff_of` can give it as a Date. That
+// makes nothing older, since nothing arrived before the earliest date.
+spec fn dated_cutoff(books: Yard) -> Int { max(books.cutoff_day(), earliest_date.day_number()) }
 
 spec fn may_change(piles: Piles, event: Event, name: Text) -> Bool {
   if event is :lab_result(sample, _) { return piles.is_touched(name, sample) }
@@ -242,7 +242,7 @@ spec fn Shares.is_right_about(self, piles: Piles, name: Str, cutoff: Int) -> Boo
   share = @by_name.get(name) else return not piles.by_name.has(name)
   is_waste = not piles.is_product(name)
   piles.by_name.has(name)
-    and share.waste_kg == (if is_waste { piles.kg_in(name) } else { 0 })
+    and share.waste_kg == piles.waste_kg_in(name)
     and share.overdue_kg == (if is_waste { share.old_kg } else { 0 })
     and match share.next_arrival {
       some(next) => every day: Int {
@@ -265,8 +265,7 @@ spec fn Shares.has_none_due(self, cutoff: Int) -> Bool {
 proof fn Shares.add_up_to(self, piles: Piles, cutoff: Int) {
   require every name: Text { @is_right_about(piles, name, cutoff) }
   require @has_none_due(cutoff)
-  claim @waste_kg == piles.by_name.values()
-    .sum(pile => if pile.quality.status == :product { 0 } else { pile.stock.kg })
+  claim @waste_kg == piles.total_waste_kg()
   claim @overdue_kg == piles.waste_kg_before(cutoff)
 
   sums_agree(@by_name.entry_list(), piles.by_name.entry_list(), cutoff)
@@ -288,19 +287,12 @@ proof fn sums_agree(shares: [MapEntry<Text, Share>], piles: [MapEntry<Text, Pile
   require every pile in piles {
     any share in shares {
       pile.key == share.key
-        and share.value.waste_kg
-          == (if pile.value.quality.status == :product { 0 } else { pile.value.stock.kg })
+        and share.value.waste_kg == pile.value.waste_kg()
         and share.value.overdue_kg == pile.value.waste_kg_before(cutoff)
     }
   }
 
-  claim shares.sum(share => share.value.waste_kg)
-    == piles.sum(pile => if pile.value.quality.status == :product {
-      0
-    } else {
-      pile.value.stock.kg
-    })
-
+  claim shares.sum(share => share.value.waste_kg) == piles.sum(pile => pile.value.waste_kg())
   claim shares.sum(share => share.value.overdue_kg)
     == piles.sum(pile => pile.value.waste_kg_before(cutoff))
   decreases piles.size

@@ -7,6 +7,10 @@ pub data Pile { stock: Stock, quality: Quality }
 // The part of a batch that lies in one pile, and its status there.
 pub data Holding { batch: Batch, pile: Text, status: Status, kg: Weight }
 
+internal spec fn Pile.waste_kg(self) -> Int {
+  if @quality.status == :product { 0 } else { @stock.kg }
+}
+
 pub spec fn Pile.waste_kg_of(self, batch: Batch) -> Int {
   if @quality.status == :product { 0 } else { @stock.kg_of(batch) }
 }
@@ -20,9 +24,7 @@ pub type Piles { pub readonly by_name: Map<Text, Pile> }
 
 pub spec fn Piles.total_kg(self) -> Int { @by_name.values().sum(pile => pile.stock.kg) }
 
-pub spec fn Piles.total_waste_kg(self) -> Int {
-  @by_name.values().sum(pile => if pile.quality.status == :product { 0 } else { pile.stock.kg })
-}
+pub spec fn Piles.total_waste_kg(self) -> Int { @by_name.values().sum(pile => pile.waste_kg()) }
 
 pub spec fn Piles.kg_of(self, batch: Batch) -> Int {
   @by_name.values().sum(pile => pile.stock.kg_of(batch))
@@ -62,8 +64,7 @@ pub fn Piles.kg_held(self, name: Str, batch: Batch) -> Int {
 pub fn Piles.is_product(self, name: Str) -> Bool { @by_name.get(name)?.quality.status == :product }
 
 pub fn Piles.waste_kg(self) -> Int {
-  claim result == @by_name.values()
-    .sum(pile => if pile.quality.status == :product { 0 } else { pile.stock.kg })
+  claim result == @total_waste_kg()
 
   var total = 0
   for _, pile in @by_name {

@@ -269,8 +269,7 @@ spec fn headline_lines(books: Yard) -> [u8] {
 }
 
 spec fn waste_words(books: Yard) -> [u8] {
-  held = books.piles.by_name.values()
-    .sum(pile => if pile.quality.status == :product { 0 } else { pile.stock.kg })
+  held = books.waste_kg()
   limit = books.permit.max_waste_kg
   figures = in_kg(held) + " of " + in_kg(limit)
   if held <= limit { figures } else { figures + ", OVER THE LIMIT by " + in_kg(held - limit) }

@@ -7,6 +7,9 @@ import ./stock { Batch, Kg, Stock, Weight }
 
 part yard/gate, yard/recording, yard/rules
 
+// No Date is earlier, so a new yard can take an event of any date.
+pub const earliest_date = Date { year: 0, month: 1, day: 1 }
+
 pub type Days = Int where it >= 0
 
 // How much waste the yard may hold at once, and for how long after it arrived.
@@ -27,7 +30,7 @@ History is Equal {
 
 pub type Yard {
   pub readonly permit: Permit,
-  pub readonly today: Date = Date { year: 0, month: 1, day: 1 },
+  pub readonly today: Date = earliest_date,
   pub readonly piles: Piles,
   pub readonly delivered_kg: Kg = 0,
   pub readonly sold_kg: Kg = 0,
@@ -70,17 +73,15 @@ internal fn Yard.arrival_of(self, ticket: Str) -> Date? { @tickets.get(ticket)?.
 // Lists the waste that has been held for longer than the permit allows, oldest first.
 pub fn Yard.overdue(self) -> List<Holding> {
   claim every batch: Batch {
-    spec last_day = batch.arrived.day_number() + @permit.max_days
     result.sum(held => if held.batch == batch { held.kg } else { 0 })
-      == if @today.day_number() > last_day { @piles.waste_kg_of(batch) } else { 0 }
+      == batch.kg_if_before(@cutoff_day(), @piles.waste_kg_of(batch))
   }
 
   // Each entry sends the reader to the pile where that waste is.
   claim every name: Text {
     every batch: Batch {
-      spec is_late = @today.day_number() > batch.arrived.day_number() + @permit.max_days
-      piles.kg_listed(result, name, batch)
-        == if is_late and not @piles.is_product(name) { @piles.kg_at(name, batch) } else { 0 }
+      spec waste_kg = if @piles.is_product(name) { 0 } else { @piles.kg_at(name, batch) }
+      piles.kg_listed(result, name, batch) == batch.kg_if_before(@cutoff_day(), waste_kg)
     }
   }
 
@@ -143,20 +144,18 @@ pub spec fn Yard.follows(self, was: Yard, event: Event) -> Bool {
     and @recorded() == was.recorded() + [(@today, event)]
 }
 
-pub spec fn Yard.waste_kg(self) -> Int {
-  @piles.by_name.values()
-    .sum(pile => if pile.quality.status == :product { 0 } else { pile.stock.kg })
-}
+pub spec fn Yard.waste_kg(self) -> Int { @piles.total_waste_kg() }
 
 pub spec fn Yard.product_kg(self) -> Int {
   @piles.by_name.values()
     .sum(pile => if pile.quality.status == :product { pile.stock.kg } else { 0 })
 }
 
-// All the waste that arrived more than the permit's number of days ago.
-pub spec fn Yard.overdue_kg(self) -> Int {
-  @piles.waste_kg_before(@today.day_number() - @permit.max_days)
-}
+// Material that arrived before this day is older than the permit allows waste to be. It's a day
+// number, since a long permit puts it before any date.
+internal spec fn Yard.cutoff_day(self) -> Int { @today.day_number() - @permit.max_days }
+
+pub spec fn Yard.overdue_kg(self) -> Int { @piles.waste_kg_before(@cutoff_day()) }
 
 spec fn are_the_piles_named(names: Set<Text>, recorded: [(Date, Event)]) -> Bool {
   opaque

@@ -43,7 +43,7 @@ fn Yard.has_old_product(self, name: Str) -> Bool {
 // The product in one pile that arrived more than the permit's number of days ago.
 pub spec fn Yard.old_product_in(self, name: Str) -> Int {
   if not @piles.is_product(name) { return 0 }
-  @piles.kg_before(name, @today.day_number() - @permit.max_days)
+  @piles.kg_before(name, @cutoff_day())
 }
 
 // What the permit leaves, once the waste and all of the pile that takes the load are counted. A
@@ -66,14 +66,13 @@ spec fn gate_is_borne_out(was: Yard, kg: Int, pile: Str, now: Piles) -> Bool {
   opaque
 
   is_within_limit = now.total_waste_kg() <= was.permit.max_waste_kg
-  made_overdue =
-    now.waste_kg_before(was.today.day_number() - was.permit.max_days) - was.overdue_kg()
+  made_overdue = now.waste_kg_before(was.cutoff_day()) - was.overdue_kg()
   (kg <= was.room_for(pile)) == (is_within_limit and made_overdue == 0)
     and made_overdue == was.old_product_in(pile)
 }
 
 proof fn gate_foresees(was: Yard, pile: Str, load: Stock, now: Piles) {
-  spec cutoff = was.today.day_number() - was.permit.max_days
+  spec cutoff = was.cutoff_day()
 
   require now.has_gained_waste(was.piles, pile, load)
   require load.kg > 0 and load.kg_before(cutoff) == 0
