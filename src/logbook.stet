@@ -200,19 +200,12 @@ pub fn parse_line(line: Str) -> Entry? fails Problem {
   // An editor may show a line break there, and a comment would then swallow the entries after it.
   if has_line_break(line.trim()) { fail :stray_line_break }
 
-  words = read_words(line)
+  Words { said: words, comment } = read_words(line)
   first = try words.first()
   date = Date.parse(first) else fail :bad_date(first)
   name = words.get(1) else fail :unknown_event
   keyword = Keyword.from_name(name) else fail :unknown_event
-  event = parse_event(keyword, words[2..])
-
-  // If #T2 meant a ticket, reading it as a comment would take the oldest waste off the books.
-  if event is :dispose(_, _) and start_of_comment(line) is some(word) and word.size > 1 {
-    fail :ticket_or_comment(word)
-  }
-
-  Entry { date, event }
+  Entry { date, event: parse_event(keyword, words[2..], comment) }
 }
 
 // Looks for any of Unicode's line breaks but LF.
@@ -220,17 +213,23 @@ fn has_line_break(text: Str) -> Bool {
   ["\r", "\u{b}", "\u{c}", "\u{85}", "\u{2028}", "\u{2029}"].any(mark => text.contains(mark))
 }
 
-// Returns the words that come before any comment.
-fn read_words(line: Str) -> List<Str> fails Problem {
+// A line's words up to any comment, and the word that begins the comment.
+data Words { said: List<Str>, comment: Str? }
+
+fn read_words(line: Str) -> Words fails Problem {
   spec said = words_before_comment(line)
-  claim if succeeds { result == said }
+  claim if succeeds {
+    result.said == said and result.comment == line.word_list().get(said.size)
+  }
+
+  claim if succeeds and result.comment is some(word) { word.starts_with("#") }
   claim if are_ascii(said) { succeeds }
 
   var words = List<Str>()
   for word in line.words() {
     invariant words + _rest.remaining() == line.word_list()
 
-    if word.starts_with("#") { break }
+    if word.starts_with("#") { return Words { said: words, comment: word } }
 
     for char in word.chars {
       // Names are printed, and these could hide or rewrite a part of the report.
@@ -243,27 +242,21 @@ fn read_words(line: Str) -> List<Str> fails Problem {
     words.push(word)
   }
 
-  words
-}
-
-// Returns the word that begins the line's comment.
-fn start_of_comment(line: Str) -> Str? {
-  claim result == line.word_list().get(words_before_comment(line).size)
-  claim if result is some(word) { word.starts_with("#") }
-
-  line.words().list().first_where(word => word.starts_with("#"))
+  Words { said: words, comment: none }
 }
 
 // Whether a line of the log could have this as one of its names.
 pub fn is_name(text: Str) -> Bool {
   words = read_words(text) catch _ { return false }
-  words == [text]
+  words.said == [text]
 }
 
-fn parse_event(keyword: Keyword, operands: [Str]) -> Event fails Problem {
+fn parse_event(keyword: Keyword, operands: [Str], comment: Str?) -> Event fails Problem {
+  spec may_be_ticket = keyword == :dispose and operands.size == 2 and (comment?.size else 0) > 1
+  claim if may_be_ticket { fails }
   claim if succeeds { spells_event(keyword.name, operands, result) }
   claim every event: Event {
-    if spells_event(keyword.name, operands, event) { succeeds }
+    if spells_event(keyword.name, operands, event) and not may_be_ticket { succeeds }
   }
 
   match (keyword, operands) {
@@ -275,7 +268,13 @@ fn parse_event(keyword: Keyword, operands: [Str]) -> Event fails Problem {
     (:result, [sample, "pass"]) => :lab_result(sample, Verdict.passed)
     (:result, [sample, "fail"]) => :lab_result(sample, Verdict.failed)
     (:sell, [pile, kg]) => :sell(pile, parse_weight(kg))
-    (:dispose, [pile, kg]) => :dispose(pile, parse_weight(kg))
+    (:dispose, [pile, kg]) => {
+      weight = parse_weight(kg)
+
+      // If #T2 meant a ticket, reading it as a comment would take the oldest waste off the books.
+      if comment is some(word) and word.size > 1 { fail :ticket_or_comment(word) }
+      :dispose(pile, weight)
+    }
     (:dispose, [pile, kg, ticket]) => :dispose_ticket(pile, parse_weight(kg), ticket)
     (:pile, [name]) => :declare(name)
     else => fail :bad_form(keyword)
