@@ -4,6 +4,7 @@ import unicode
 import ./events { Event, Refusal }
 import ./period { Account, Period }
 import ./quality { Verdict }
+import ./recorder { Ledger, Recorder }
 import ./stock { Weight }
 import ./yard { Permit, Yard }
 
@@ -56,14 +57,14 @@ BadLine is Shown {
   }
 }
 
-const last_possible_day = Date { year: 9999, month: 12, day: 31 }
-
 // Returns the yard as it stood after the log's last entry.
 pub fn replay(log: Str, permit: Permit) -> Yard fails BadLine {
   claim if succeeds { result.permit == permit }
   claim if succeeds { has_replayed(result, log) and ends_by(log, result.today) }
 
-  replay_entries(log, permit, last_possible_day)
+  var ledger = Ledger.new(permit, none)
+  replay_into(edit ledger, log)
+  ledger.close()
 }
 
 // Returns the yard as it stood at the end of `day`. Later entries are checked too, or one mistyped
@@ -77,45 +78,11 @@ pub fn replay_until(log: Str, permit: Permit, day: Date) -> Yard fails BadLine {
     every (date, _) in result.recorded() { date <= day }
   }
 
-  var books = replay_entries(log, permit, day)
+  var ledger = Ledger.new(permit, day)
+  replay_into(edit ledger, log)
+  var books = ledger.close()
   books.advance_to(day) catch _ { panic("these books have no entry after the day") }
   books
-}
-
-// Checks the whole log, and returns the yard as it stood after its last entry on or before `day`.
-fn replay_entries(log: Str, permit: Permit, day: Date) -> Yard fails BadLine {
-  claim if succeeds { result.permit == permit and result.today <= day }
-  claim if succeeds { has_replayed_until(result, log, day) }
-  claim if succeeds and day == last_possible_day { ends_by(log, result.today) }
-
-  claim if succeeds {
-    every (date, _) in result.recorded() { date <= day }
-  }
-
-  var books = Yard.new(permit), snapshot: Yard? = none
-  lines = log.lines()
-  for index, line in lines {
-    // The books go on past the day, so from then on the answer is in the snapshot.
-    spec answer = snapshot else books
-
-    invariant books.permit == permit and answer.permit == permit
-    invariant answer.today <= day and (snapshot is none or books.today > day)
-    invariant every (date, _) in answer.recorded() { date <= day }
-    invariant has_recorded(answer, lines[..index].filter(done => is_entry_by(done, day)))
-    invariant every done in lines[..index] {
-      if is_entry(done) { is_entry_by(done, books.today) }
-    }
-
-    number = index + 1
-    parsed = parse_line(line) catch problem { fail BadLine { number, problem } }
-    entry = parsed else continue
-    if entry.date > day and snapshot is none { snapshot = books }
-    books.record(entry.date, entry.event) catch refusal {
-      fail BadLine { number, problem: :refused(refusal) }
-    }
-  }
-
-  snapshot else books
 }
 
 // Accounts for the days from `first_day` to `last_day`. Later entries are checked too.
@@ -129,24 +96,32 @@ pub fn replay_period(log: Str, permit: Permit, first_day: Date, last_day: Date) 
   claim if succeeds { has_replayed_until(result.closing_books(), log, last_day) }
 
   var account = Account.new(permit, first_day, last_day)
+  replay_into(edit account, log)
+  account.close()
+}
+
+// Gives a new recorder each of the log's entries, and stops at the first bad line.
+pub fn replay_into<R: Recorder>(edit recorder: R, log: Str) fails BadLine {
+  spec scope = (old recorder).scope()
+  proved require recorder.books().recorded().size == 0
+  claim recorder.scope() == scope
+  claim if succeeds { has_replayed_to(recorder.books(), log, scope.last_day) }
+
   lines = log.lines()
   for index, line in lines {
-    spec books = account.books_so_far()
-
-    invariant books.permit == permit
-      and account.first_day == first_day
-      and account.last_day == last_day
-    invariant has_recorded(books, lines[..index].filter(done => is_entry_by(done, last_day)))
+    invariant recorder.scope() == scope
+    invariant has_recorded(
+      recorder.books(),
+      lines[..index].filter(done => is_wanted(done, scope.last_day)),
+    )
 
     number = index + 1
     parsed = parse_line(line) catch problem { fail BadLine { number, problem } }
     entry = parsed else continue
-    account.record(number, entry.date, entry.event) catch refusal {
+    recorder.enter(number, entry.date, entry.event) catch refusal {
       fail BadLine { number, problem: :refused(refusal) }
     }
   }
-
-  account.close()
 }
 
 // Returns the latest date that begins any line. In a log that's accepted, that's its last entry's.
@@ -295,6 +270,15 @@ pub spec fn has_replayed(books: Yard, log: Str) -> Bool {
 
 pub spec fn has_replayed_until(books: Yard, log: Str, day: Date) -> Bool {
   has_recorded(books, log.lines().filter(line => is_entry_by(line, day)))
+}
+
+// With no last day, that's the whole log.
+pub spec fn has_replayed_to(books: Yard, log: Str, last_day: Date?) -> Bool {
+  has_recorded(books, log.lines().filter(line => is_wanted(line, last_day)))
+}
+
+spec fn is_wanted(line: [u8], last_day: Date?) -> Bool {
+  if last_day is some(day) { is_entry_by(line, day) } else { is_entry(line) }
 }
 
 // Whether the log has no entry that's dated after `day`.
