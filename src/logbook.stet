@@ -6,7 +6,7 @@ import ./period { Account, Period }
 import ./quality { Verdict }
 import ./recorder { Ledger, Recorder }
 import ./stock { Weight }
-import ./yard { Permit, Yard }
+import ./yard { Permit, Yard, earliest_date }
 
 pub data Entry { date: Date, event: Event }
 
@@ -63,7 +63,7 @@ pub fn replay(log: Str, permit: Permit) -> Yard fails BadLine {
   claim if succeeds { has_replayed(result, log) and ends_by(log, result.today) }
 
   var ledger = Ledger.new(permit, none)
-  replay_into(edit ledger, log)
+  _ = replay_into(edit ledger, log)
   ledger.close()
 }
 
@@ -79,10 +79,8 @@ pub fn replay_until(log: Str, permit: Permit, day: Date) -> Yard fails BadLine {
   }
 
   var ledger = Ledger.new(permit, day)
-  replay_into(edit ledger, log)
-  var books = ledger.close()
-  books.advance_to(day) catch _ { panic("these books have no entry after the day") }
-  books
+  _ = replay_into(edit ledger, log)
+  ledger.close_on(day)
 }
 
 // Accounts for the days from `first_day` to `last_day`. Later entries are checked too.
@@ -96,17 +94,22 @@ pub fn replay_period(log: Str, permit: Permit, first_day: Date, last_day: Date) 
   claim if succeeds { has_replayed_until(result.closing_books(), log, last_day) }
 
   var account = Account.new(permit, first_day, last_day)
-  replay_into(edit account, log)
+  _ = replay_into(edit account, log)
   account.close()
 }
 
-// Gives a new recorder each of the log's entries, and stops at the first bad line.
-pub fn replay_into<R: Recorder>(edit recorder: R, log: Str) fails BadLine {
+// Gives a new recorder each of the log's entries, and stops at the first bad line. Returns the date
+// of the last entry, or the earliest date if there's none.
+pub fn replay_into<R: Recorder>(edit recorder: R, log: Str) -> Date fails BadLine {
   spec scope = (old recorder).scope()
   proved require recorder.books().recorded().size == 0
   claim recorder.scope() == scope
   claim if succeeds { has_replayed_to(recorder.books(), log, scope.last_day) }
+  claim if succeeds {
+    every day: Date { (result <= day) == ends_by(log, day) }
+  }
 
+  var latest = earliest_date
   lines = log.lines()
   for index, line in lines {
     invariant recorder.scope() == scope
@@ -115,44 +118,21 @@ pub fn replay_into<R: Recorder>(edit recorder: R, log: Str) fails BadLine {
       lines[..index].filter(done => is_wanted(done, scope.last_day)),
     )
 
+    invariant every day: Date {
+      (latest > day) == any done in lines[..index] { is_entry(done) and not is_entry_by(done, day) }
+    }
+
     number = index + 1
     parsed = parse_line(line) catch problem { fail BadLine { number, problem } }
     entry = parsed else continue
     recorder.enter(number, entry.date, entry.event) catch refusal {
       fail BadLine { number, problem: :refused(refusal) }
     }
-  }
-}
 
-// Returns the latest date that begins any line. In a log that's accepted, that's its last entry's.
-pub fn latest_date(log: Str) -> Date? {
-  claim every day: Date {
-    (result is some(latest) and latest > day) == not ends_by(log, day)
-  }
-
-  var latest: Date? = none
-  lines = log.lines()
-  for index, line in lines {
-    invariant every day: Date {
-      (latest is some(found) and found > day)
-        == any done in lines[..index] { is_entry(done) and not is_entry_by(done, day) }
-    }
-
-    date = date_of(line) else continue
-    latest = max(date, latest else date)
+    latest = max(latest, entry.date)
   }
 
   latest
-}
-
-fn date_of(line: Str) -> Date? {
-  claim every day: Date {
-    (result is some(date) and date > day) == (is_entry(line) and not is_entry_by(line, day))
-  }
-
-  first = try line.words().first()
-  if first.starts_with("#") { return none }
-  Date.parse(first)
 }
 
 // Returns none for a line that's blank or only a comment.

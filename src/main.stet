@@ -6,7 +6,8 @@ import time { Date }
 import zone
 import ./events { Refusal, names_pile }
 import ./logbook
-import ./period { Period }
+import ./period { Account, Period }
+import ./recorder { Ledger, Recorder }
 import ./report
 import ./stock { Kg, Weight }
 import ./yard { Days, Permit, Yard }
@@ -49,62 +50,20 @@ fn today() -> Date {
 
 fn read_books(options: Options, file: cli.FileOrDash) -> Yard {
   claim if succeeds {
-    result.permit.max_waste_kg == options.max_kg and result.permit.max_days == options.max_days
+    is_as_asked(options, result.permit, result.today) and comes_from_log(result, options.on)
   }
 
-  claim if succeeds and options.on is some(day) { result.today == day }
-  claim if succeeds and options.on is none {
-    any today() returned day { result.today == day }
-  }
-
-  claim if succeeds {
-    any io.Reader.read_all returned input {
-      input.utf8() is some(text) and match options.on {
-        some(day) => logbook.has_replayed_until(result, text, day)
-        none => logbook.has_replayed(result, text)
-      }
-    }
-  }
-
-  claim if succeeds {
-    leaves_out_nothing_after_today(options) and reads_no_empty_log()
-  }
-
-  permit = options.permit()
-  log = read_log(file)
-  if options.on is some(day) {
-    books = logbook.replay_until(log, permit, day) catch e { fail Failure.bad_input("{e}") }
-    check_later_entries(log, day)
-    return books
-  }
-
-  var books = logbook.replay(log, permit) catch e { fail Failure.bad_input("{e}") }
-  now = today()
-  books.advance_to(now) catch e { fail Failure.bad_input("today is {now}, but {e}") }
-  books
+  var ledger = Ledger.new(options.permit(), options.on)
+  day = replay_file(edit ledger, file, options.on)
+  ledger.close_on(day)
 }
 
 // FROM comes as text, since cli wouldn't quote a date that it couldn't read.
 fn read_period(options: Options, file: cli.FileOrDash, from: Str) -> Period {
   claim if succeeds {
-    result.permit.max_waste_kg == options.max_kg and result.permit.max_days == options.max_days
-  }
-
-  claim if succeeds { time.parsed_date(from) == result.first_day }
-  claim if succeeds and options.on is some(day) { result.last_day == day }
-  claim if succeeds and options.on is none {
-    any today() returned day { result.last_day == day }
-  }
-
-  claim if succeeds {
-    any io.Reader.read_all returned input {
-      input.utf8() is some(text)
-        and logbook.has_replayed_until(result.closing_books(), text, result.last_day)
-    }
-  }
-
-  claim if succeeds {
-    leaves_out_nothing_after_today(options) and reads_no_empty_log()
+    is_as_asked(options, result.permit, result.last_day)
+      and comes_from_log(result.closing_books(), result.last_day)
+      and time.parsed_date(from) == result.first_day
   }
 
   first_day =
@@ -114,16 +73,30 @@ fn read_period(options: Options, file: cli.FileOrDash, from: Str) -> Period {
     fail Failure.bad_input("FROM: \"{from}\" is after the last day, {last_day}")
   }
 
-  log = read_log(file)
-  span = logbook.replay_period(log, options.permit(), first_day, last_day) catch e {
-    fail Failure.bad_input("{e}")
-  }
-
-  check_later_entries(log, last_day)
-  span
+  var account = Account.new(options.permit(), first_day, last_day)
+  _ = replay_file(edit account, file, last_day)
+  account.close()
 }
 
 fn Options.permit(self) -> Permit { Permit { max_waste_kg: @max_kg, max_days: @max_days } }
+
+// Replays the log for an answer about `day`, or about today if that's none. Returns that day.
+fn replay_file<R: Recorder>(edit recorder: R, file: cli.FileOrDash, day: Date?) -> Date {
+  proved require recorder.books().recorded().size == 0
+
+  log = read_log(file)
+  latest = logbook.replay_into(edit recorder, log) catch e { fail Failure.bad_input("{e}") }
+  if day is some(asked) and latest <= asked { return asked }
+
+  // The answer leaves out the entries after its day. One that's also after today has a mistyped
+  // date, and could be a load that has already come in.
+  now = today()
+  if latest > now {
+    fail Failure.bad_input("today is {now}, but the log has already reached {latest}")
+  }
+
+  day else now
+}
 
 fn read_log(file: cli.FileOrDash) -> Text {
   bytes = io.reader_or_stdin(file.path()).read_all() catch e { fail Failure.bad_input("{e}") }
@@ -134,22 +107,14 @@ fn read_log(file: cli.FileOrDash) -> Text {
   log
 }
 
-// An answer for `day` leaves out the entries after it. One that's also after today has a mistyped
-// date, and could be a load that has already come in.
-fn check_later_entries(log: Str, day: Date) {
-  latest = logbook.latest_date(log) else return
-  if latest <= day { return }
-  now = today()
-  if latest > now {
-    fail Failure.bad_input("today is {now}, but {Refusal.out_of_order(latest)}")
-  }
-}
-
-// The log takes any name until piles are declared, but at the gate a new one may be a stray word.
+// The gate would take an unknown name for bare ground, so a slip could get a yes.
 fn check_pile(books: Yard, name: Str) {
   claim succeeds == (books.may_tip_on(name) and names_pile(books.recorded(), name))
 
+  // Once piles are declared, the log would refuse this load, even on an older pile that it knows.
   if not books.may_tip_on(name) { fail Failure.bad_input("{Refusal.not_declared(name)}") }
+
+  // Until then the log takes any name, but at the gate a new one may be a stray word.
   if not books.knows_pile(name) {
     fail Failure.bad_input(
       "nothing had been tipped on pile {name} by the end of {books.today}."
@@ -209,6 +174,30 @@ fn run(options: Options) -> u8 {
   }
 
   0
+}
+
+// The claims above are in terms of these.
+
+// Whether an answer under this permit and for this day is the one that was asked for, from a log
+// that's fit to give it.
+spec fn is_as_asked(options: Options, permit: Permit, day: Date) -> Bool {
+  is_the_day = match options.on {
+    some(asked) => day == asked
+    none => any today() returned now { day == now }
+  }
+
+  is_the_day
+    and permit.max_waste_kg == options.max_kg
+    and permit.max_days == options.max_days
+    and leaves_out_nothing_after_today(options)
+    and reads_no_empty_log()
+}
+
+// Whether the books have just those entries that were read, up to any last day.
+spec fn comes_from_log(books: Yard, last_day: Date?) -> Bool {
+  any io.Reader.read_all returned input {
+    input.utf8() is some(log) and logbook.has_replayed_to(books, log, last_day)
+  }
 }
 
 // An answer takes in the entries up to the --on day, or up to today if there's none. So either it

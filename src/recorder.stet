@@ -49,6 +49,13 @@ pub fn Ledger.new(permit: Permit, last_day: Date?) -> Ledger {
 // Returns the yard as it stood after its last entry on or before the last day.
 pub fn Ledger.close(take self) -> Yard { take @snapshot else take @running }
 
+// The same, with ages counted to a day that's no earlier than that entry.
+pub fn Ledger.close_on(take self, day: Date) -> Yard {
+  var books = @close()
+  books.advance_to(day) catch _ { panic("these books have no entry after the day") }
+  books
+}
+
 pub Ledger is Recorder {
   spec fn scope(self) -> Scope {
     Scope { permit: @running.permit, first_day: earliest_date, last_day: @last_day }
