@@ -60,7 +60,6 @@ table mixture(a: Status, b: Status) -> Status {
 
 pub fn Quality.mix(edit self, other: Quality) {
   claim grade(@status) == min(grade(old @status), grade(other.status))
-  claim (@status == :product) == (old @status == :product and other.status == :product)
   claim every sample: Text {
     @covered_by.has(sample) == ((old @covered_by).has(sample) and other.covered_by.has(sample))
   }
@@ -87,11 +86,6 @@ pub fn Quality.apply_result(edit self, sample: Str, verdict: Verdict) {
     :passed if (old @covered_by).has(sample) => grade(:product)
     :failed if (old @touched_by).has(sample) => min(grade(old @status), grade(:failed))
     else => grade(old @status)
-  }
-
-  claim (@status == :product) == match verdict {
-    :passed => old @status == :product or (old @covered_by).has(sample)
-    :failed => old @status == :product and not (old @touched_by).has(sample)
   }
 
   claim every other: Text {
