@@ -171,8 +171,6 @@ pub spec fn Piles.grade_after_result(self, name: Str, sample: Str, verdict: Verd
 
 // Whether the waste is what it was, plus `added` and any product that lay in the pile that took it.
 pub spec fn Piles.has_gained_waste(self, was: Piles, name: Str, added: Stock) -> Bool {
-  opaque
-
   is_spoiled = was.is_product(name)
   @total_waste_kg()
       == was.total_waste_kg() + added.kg + (if is_spoiled { was.kg_in(name) } else { 0 })

@@ -158,7 +158,5 @@ internal spec fn Yard.cutoff_day(self) -> Int { @today.day_number() - @permit.ma
 pub spec fn Yard.overdue_kg(self) -> Int { @piles.waste_kg_before(@cutoff_day()) }
 
 spec fn are_the_piles_named(names: Set<Text>, recorded: [(Date, Event)]) -> Bool {
-  opaque
-
   every name: Text { names.has(name) == names_pile(recorded, name) }
 }

@@ -63,8 +63,6 @@ pub spec fn Yard.room_for(self, pile: Str?) -> Int {
 // The gate allows just those loads that leave the yard within its weight limit and make no waste
 // overdue. What a load does make overdue is the old product that it's tipped on.
 spec fn gate_is_borne_out(was: Yard, kg: Int, pile: Str, now: Piles) -> Bool {
-  opaque
-
   is_within_limit = now.total_waste_kg() <= was.permit.max_waste_kg
   made_overdue = now.waste_kg_before(was.cutoff_day()) - was.overdue_kg()
   (kg <= was.room_for(pile)) == (is_within_limit and made_overdue == 0)
