@@ -244,21 +244,15 @@ fn parse_weight(word: Str) -> Weight fails Problem {
 
 // The claims above are in terms of these, which give the log's format as README.md does.
 
-pub spec fn has_replayed(books: Yard, log: Str) -> Bool {
-  has_recorded(books, log.lines().filter(line => is_entry(line)))
-}
+pub spec fn has_replayed(books: Yard, log: Str) -> Bool { has_replayed_to(books, log, none) }
 
 pub spec fn has_replayed_until(books: Yard, log: Str, day: Date) -> Bool {
-  has_recorded(books, log.lines().filter(line => is_entry_by(line, day)))
+  has_replayed_to(books, log, day)
 }
 
 // With no last day, that's the whole log.
 pub spec fn has_replayed_to(books: Yard, log: Str, last_day: Date?) -> Bool {
   has_recorded(books, log.lines().filter(line => is_wanted(line, last_day)))
-}
-
-spec fn is_wanted(line: [u8], last_day: Date?) -> Bool {
-  if last_day is some(day) { is_entry_by(line, day) } else { is_entry(line) }
 }
 
 // Whether the log has no entry that's dated after `day`.
@@ -276,6 +270,10 @@ spec fn has_recorded(books: Yard, lines: [[u8]]) -> Bool {
 }
 
 spec fn is_entry(line: [u8]) -> Bool { words_before_comment(line).size > 0 }
+
+spec fn is_wanted(line: [u8], last_day: Date?) -> Bool {
+  if last_day is some(day) { is_entry_by(line, day) } else { is_entry(line) }
+}
 
 // Whether the line is an entry, and isn't dated after `day`.
 spec fn is_entry_by(line: [u8], day: Date) -> Bool {
