@@ -141,7 +141,7 @@ fn run(options: Options) -> u8 {
     any read_period(given, _, first) returned span {
       identical(given, options)
         and first == from
-        and io.printed() == report.account(span)
+        and io.printed() == report.period_summary(span)
         and result == 0
     }
   }
@@ -170,7 +170,7 @@ fn run(options: Options) -> u8 {
       print(report.gate(books, kg, pile))
       if not books.may_accept(kg, pile) { return 1 }
     }
-    :period(log, from) => print(report.account(read_period(options, log, from)))
+    :period(log, from) => print(report.period_summary(read_period(options, log, from)))
   }
 
   0

@@ -224,20 +224,20 @@ test "the yard agrees with the model after every event" {
 
 test "the running totals agree with the model after every event and every wait" {
   var rng = random.new(each(0..100))
-  var meter = Gauge.new(permit), model = Model {}
-  meter.advance_to(date_of(0))
+  var gauge = Gauge.new(permit), model = Model {}
+  gauge.advance_to(date_of(0))
   for step in 0..150 {
     if rng.below(5) == 0 {
       model.day += 1 + rng.below(3)
     } else {
       event = model.random_event(edit rng, step)
       var was_recorded = true
-      meter.record(event) catch _ { was_recorded = false }
+      gauge.record(event) catch _ { was_recorded = false }
       expect was_recorded == model.apply(event)
     }
 
-    meter.advance_to(date_of(model.day))
-    expect (meter.waste_kg(), meter.overdue_kg()) == (model.waste_kg(), model.overdue_kg())
+    gauge.advance_to(date_of(model.day))
+    expect (gauge.waste_kg(), gauge.overdue_kg()) == (model.waste_kg(), model.overdue_kg())
   }
 }
 

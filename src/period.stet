@@ -54,27 +54,27 @@ fn Findings.new(first_day: Date) -> Findings {
   }
 }
 
-fn Findings.judge(edit self, meter: Gauge, occasion: Occasion) {
-  spec moment = YardAt { books: meter.books, occasion }
-  proved require every earlier in @moments() { earlier.books.today <= meter.books.today }
+fn Findings.judge(edit self, gauge: Gauge, occasion: Occasion) {
+  spec moment = YardAt { books: gauge.books, occasion }
+  proved require every earlier in @moments() { earlier.books.today <= gauge.books.today }
   claim identical(@moments(), (old self).moments() + [moment])
   claim every first_day: Date {
     if is_peak(old @most_waste, (old self).moments(), first_day)
-        and first_day <= meter.books.today {
+        and first_day <= gauge.books.today {
       is_peak(@most_waste, @moments(), first_day)
     }
   }
 
-  day = meter.books.today
-  waste_kg = meter.waste_kg()
+  day = gauge.books.today
+  waste_kg = gauge.waste_kg()
   if waste_kg > @most_waste.kg { @most_waste = Peak { kg: waste_kg, day } }
   @over_limit.note(
     day,
     occasion,
-    max(waste_kg - meter.books.permit.max_waste_kg, 0),
+    max(waste_kg - gauge.books.permit.max_waste_kg, 0),
     proof_only(moment),
   )
-  @overdue.note(day, occasion, meter.overdue_kg(), proof_only(moment))
+  @overdue.note(day, occasion, gauge.overdue_kg(), proof_only(moment))
 }
 
 fn Findings.rows(self) -> List<Breach> {
@@ -90,8 +90,9 @@ fn Findings.rows(self) -> List<Breach> {
   prove every later in 0..rows.size {
     every earlier in 0..later {
       rows[earlier].from <= rows[later].from
-        and (are_apart(rows[earlier], rows[later])
-          or (rows[earlier].from < rows[later].from and are_apart(rows[later], rows[earlier])))
+        and (is_ahead_before_sorting(rows[earlier], rows[later])
+          or (rows[earlier].from < rows[later].from
+            and is_ahead_before_sorting(rows[later], rows[earlier])))
     }
   }
 
@@ -104,33 +105,33 @@ pub type Account {
   pub readonly first_day: Date,
   pub readonly last_day: Date,
   next_day: Int,  // The number of the first day whose start hasn't been judged.
-  meter: Gauge,
+  gauge: Gauge,
   movements: Movements,
   findings: Findings,
 }
   claim @first_day <= @last_day and @next_day <= @last_day.day_number() + 1
   claim is_peak(@findings.most_waste, @moments(), @first_day)
   claim every moment in @moments() { moment.books.today.day_number() < @next_day }
-  claim @books_so_far().permit == @meter.books.permit
+  claim @books_so_far().permit == @gauge.books.permit
   claim spans(
     @movements,
-    if @moments().size == 0 { @meter.books } else { @moments()[0].books },
+    if @moments().size == 0 { @gauge.books } else { @moments()[0].books },
     @books_so_far(),
   )
 
   // Before the period.
   claim if @moments().size == 0 {
     @next_day == @first_day.day_number()
-      and every (date, _) in @meter.books.recorded() { date < @first_day }
+      and every (date, _) in @gauge.books.recorded() { date < @first_day }
   }
 
   // From its start on.
   claim if @moments().size > 0 {
-    leaves_no_moment_out(@moments(), @meter.books.permit, @first_day)
+    leaves_no_moment_out(@moments(), @gauge.books.permit, @first_day)
       and @next_day == @books_so_far().today.day_number() + 1
       and @first_day <= @books_so_far().today
-      and if @meter.books.today <= @last_day {
-        identical(@books_so_far(), @meter.books)
+      and if @gauge.books.today <= @last_day {
+        identical(@books_so_far(), @gauge.books)
       } else {
         @books_so_far().today == @last_day
       }
@@ -141,14 +142,14 @@ pub fn Account.new(permit: Permit, first_day: Date, last_day: Date) -> Account {
   claim result.first_day == first_day and result.last_day == last_day
   claim result.books_so_far().permit == permit and result.books_so_far().recorded().size == 0
 
-  meter = Gauge.new(permit)
+  gauge = Gauge.new(permit)
   Account {
     first_day,
     last_day,
     next_day: first_day.day_number(),
-    movements: Movements.starting_at(meter.held()),
+    movements: Movements.starting_at(gauge.held()),
     findings: Findings.new(first_day),
-    meter,
+    gauge,
   }
 }
 
@@ -162,13 +163,13 @@ pub fn Account.record(edit self, line: Int, date: Date, event: Event) fails Refu
   }
 
   @start_days_until(min(date, @last_day))
-  @meter.advance_to(date)
-  @meter.record(event)
+  @gauge.advance_to(date)
+  @gauge.record(event)
   if date < @first_day {
-    @movements = Movements.starting_at(@meter.held())
+    @movements = Movements.starting_at(@gauge.held())
   } else if date <= @last_day {
-    @movements.count(event, @meter.held())
-    @findings.judge(@meter, :line(line))
+    @movements.count(event, @gauge.held())
+    @findings.judge(@gauge, :line(line))
   }
 }
 
@@ -181,7 +182,7 @@ pub fn Account.close(take self) -> Period {
   Period {
     first_day: @first_day,
     last_day: @last_day,
-    permit: @meter.books.permit,
+    permit: @gauge.books.permit,
     most_waste: @findings.most_waste,
     movements: @movements,
     breaches: @findings.rows(),
@@ -207,11 +208,11 @@ fn Account.start_next_day(edit self) {
   claim @next_day == old @next_day + 1
   claim @books_so_far().permit == was.permit and @books_so_far().recorded() == was.recorded()
 
-  @meter.advance_to(Date.from_day_number(@next_day)) catch _ {
+  @gauge.advance_to(Date.from_day_number(@next_day)) catch _ {
     panic("a day starts before any of its entries, or any later one")
   }
 
-  @findings.judge(@meter, :start_of_day)
+  @findings.judge(@gauge, :start_of_day)
   @next_day += 1
 }
 
@@ -222,7 +223,7 @@ spec fn Findings.moments(self) -> [YardAt] { @overdue.moments }
 spec fn Account.moments(self) -> [YardAt] { @findings.moments() }
 
 // The yard, without any entry from after the period.
-pub spec fn Account.books_so_far(self) -> Yard { @moments().last()?.books else @meter.books }
+pub spec fn Account.books_so_far(self) -> Yard { @moments().last()?.books else @gauge.books }
 
 pub spec fn Period.closing_books(self) -> Yard { @judged.moments[@judged.moments.size - 1].books }
 
@@ -270,7 +271,8 @@ spec fn are_in_order(rows: [Breach]) -> Bool {
   }
 }
 
-spec fn are_apart(a: Breach, b: Breach) -> Bool {
+// The rows that are over the limit are gathered first, and those of each kind are in order.
+spec fn is_ahead_before_sorting(a: Breach, b: Breach) -> Bool {
   if a.kind == b.kind { a.to.day_number() + 1 < b.from.day_number() } else { a.kind == :over_limit }
 }
 

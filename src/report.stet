@@ -61,7 +61,7 @@ pub fn gate(books: Yard, load: Weight, pile: Str?) -> Text {
   answer
 }
 
-pub fn account(span: Period) -> Text {
+pub fn period_summary(span: Period) -> Text {
   peak = span.most_waste
   heading = "Yard from {span.first_day} to {span.last_day}\n"
     + "Most waste held: {kg(peak.kg)} of {kg(span.permit.max_waste_kg)}, on {peak.day}\n"
@@ -113,7 +113,7 @@ fn place(books: Yard, pile: Str?) -> Text {
   held = books.piles.kg_in(name)
   if held == 0 { return "on a new pile called {name}" }
   if not books.piles.is_product(name) { return "on {name}" }
-  old_kg = books.old_product_kg(name)
+  old_kg = books.compute_old_product_in(name)
   overdue = if old_kg > 0 { ", and make {kg(old_kg)} of it overdue" } else { "" }
   "on {name}, where a load would turn {kg(held)} of product back into waste{overdue}"
 }

@@ -118,7 +118,7 @@ test "a period can pass more than an Int can hold, and still adds up" {
 
   day = Date { year: 2027, month: 1, day: 4 }
   span = logbook.replay_period(entries, Permit { max_waste_kg: 0, max_days: 0 }, day, day)
-  expect account(span).lines()[5..8] == [
+  expect period_summary(span).lines()[5..8] == [
     "Delivered       +9,223,372,036,854,775,807 kg                            0 kg",
     "Passed         -64,563,604,257,983,430,649 kg  +64,563,604,257,983,430,649 kg",
     "Back to waste  +55,340,232,221,128,654,842 kg  -55,340,232,221,128,654,842 kg",

@@ -21,7 +21,7 @@ pub fn Yard.may_accept(self, kg: Weight, pile: Str? = none) -> Bool {
 
 // The weight of product in a pile that's older than the permit allows waste to be. A load on that
 // pile would make it overdue at once.
-internal fn Yard.old_product_kg(self, name: Str) -> Int {
+internal fn Yard.compute_old_product_in(self, name: Str) -> Int {
   claim result == @old_product_in(name)
 
   if not @piles.is_product(name) { return 0 }
