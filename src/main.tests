@@ -1,10 +1,10 @@
 // These tests run the real main on a simulated machine.
 import server/scenarios { CommandResult, move_clock, run_command, start_command }
 
-const example: [u8] = embed "../example/yard.log"
-const limits = "--max-kg 60000 --max-days 90"
+pub const example: [u8] = embed "../example/yard.log"
+const usual_limits = "--max-kg 60000 --max-days 90"
 
-// The machine's clock starts at 23:00 UTC on 8 January 2027.
+// The machine has the example as yard.log, and its clock starts at 23:00 UTC on 8 January 2027.
 fn with_tool(time_zone: Str = "UTC", scene: fn()) {
   scenarios.run(
     main,
@@ -18,7 +18,23 @@ fn with_tool(time_zone: Str = "UTC", scene: fn()) {
   )
 }
 
-fn refusal(message: Str) -> CommandResult {
+// Runs one command, with `log` as its standard input.
+pub fn ask(
+  question: Str,
+  log: [u8] = [],
+  limits: Str = usual_limits,
+  time_zone: Str = "UTC",
+) -> CommandResult {
+  var reply = CommandResult {}
+  with_tool(time_zone, () => { reply = run_command("{question} {limits}", input: log) })
+  reply
+}
+
+pub fn answer(lines: Str, exit_code: Int = 0) -> CommandResult {
+  CommandResult { exit_code, stdout: "{lines}\n" }
+}
+
+pub fn refusal(message: Str) -> CommandResult {
   CommandResult { exit_code: 2, stderr: "rubble: {message}\n" }
 }
 
@@ -29,7 +45,7 @@ fn never_tipped_on(pile: Str, day: Str) -> CommandResult {
 }
 
 test "the example's report" with scenarios {
-  expected = """
+  expect ask("report yard.log --on 2027-01-09") == answer("""
     Yard on 2027-01-09
     Waste held:      59,050 kg of 60,000 kg
     Gate can accept: 950 kg
@@ -48,18 +64,12 @@ test "the example's report" with scenarios {
     T102   2026-10-02  99 days  15,000 kg  type1  waste, untested
 
     Delivered 79,700 kg = on site 67,050 kg + sold 12,000 kg + disposed of 650 kg
-
-    """
-
-  with_tool(() => {
-    expect run_command("report yard.log {limits} --on 2027-01-09")
-      == CommandResult { stdout: expected }
-  })
+    """)
 }
 
 test "an empty yard's report is for today, in the local time zone" with scenarios {
   (time_zone, day) = each(("UTC", "2027-01-08"), ("JST-9", "2027-01-09"))
-  expected = """
+  expect ask("report -", "# A new yard", time_zone: time_zone) == answer("""
     Yard on {day}
     Waste held:      0 kg of 60,000 kg
     Gate can accept: 60,000 kg
@@ -67,107 +77,83 @@ test "an empty yard's report is for today, in the local time zone" with scenario
     Needs sampling:  nothing
 
     Delivered 0 kg = on site 0 kg + sold 0 kg + disposed of 0 kg
-
-    """
-
-  with_tool(time_zone, () => {
-    expect run_command("report - {limits}", input: "# A new yard")
-      == CommandResult { stdout: expected }
-  })
+    """)
 }
 
 test "a fail that puts the yard over its limit is reported" with scenarios {
   log = concat([example, "2027-01-06 sample S3 bay2\n2027-01-07 result S3 fail\n"])
-  with_tool(() => {
-    lines = run_command("report - {limits}", input: log).stdout.lines().map(line => "{line}")
-    expect lines[1] == "Waste held:      67,050 kg of 60,000 kg, OVER THE LIMIT by 7,050 kg"
-    expect lines[2] == "Gate can accept: 0 kg"
-    expect lines[3] == "May be sold:     nothing"
-    expect lines[7] == "bay2     8,000 kg  99 days  waste, failed"
-  })
+  lines = ask("report -", log).stdout.lines().map(line => "{line}")
+  expect lines[1] == "Waste held:      67,050 kg of 60,000 kg, OVER THE LIMIT by 7,050 kg"
+  expect lines[2] == "Gate can accept: 0 kg"
+  expect lines[3] == "May be sold:     nothing"
+  expect lines[7] == "bay2     8,000 kg  99 days  waste, failed"
 }
 
 test "the example's batches, on an earlier day" with scenarios {
-  expected = """
+  expect ask("batches yard.log --on 2026-12-01") == answer("""
     Batch  Arrived         Age     Weight  Pile    Status
     T101   2026-10-01  61 days   6,400 kg  bay2    product
     T102   2026-10-02  60 days   1,600 kg  bay2    product
     T102   2026-10-02  60 days   9,650 kg  intake  waste, not crushed
     T102   2026-10-02  60 days  10,000 kg  type1   product
     T103   2026-11-16  15 days  19,900 kg  intake  waste, not crushed
-
-    """
-
-  with_tool(() => {
-    expect run_command("batches yard.log {limits} --on 2026-12-01")
-      == CommandResult { stdout: expected }
-  })
+    """)
 }
 
 test "the gate says yes or no, and warns of overdue waste" with scenarios {
-  (load, exit_code, answer) = each(
-    ("950", u8(0), "Yes: there's room for 950 kg on a pile of waste or on bare ground"),
-    ("951", u8(1), "No: there's room for 950 kg on a pile of waste or on bare ground"),
-    ("950 intake", u8(0), "Yes: there's room for 950 kg on intake"),
+  (load, exit_code, verdict) = each(
+    ("950", 0, "Yes: there's room for 950 kg on a pile of waste or on bare ground"),
+    ("951", 1, "No: there's room for 950 kg on a pile of waste or on bare ground"),
+    ("950 intake", 0, "Yes: there's room for 950 kg on intake"),
     (
       "1 bay2",
-      u8(1),
+      1,
       "No: there's room for 0 kg on bay2, where a load would turn 8,000 kg of product back into"
         + " waste, and make 8,000 kg of it overdue",
     ),
   )
 
-  stdout = "{answer}\nOVERDUE: 19,000 kg of waste has been held for more than 90 days\n"
-  with_tool(() => {
-    expect run_command("gate yard.log {load} {limits}") == CommandResult { exit_code, stdout }
-  })
+  warning = "OVERDUE: 19,000 kg of waste has been held for more than 90 days"
+  expect ask("gate yard.log {load}") == answer("{verdict}\n{warning}", exit_code)
 }
 
 test "input that can't be used gets a reason and no answer" with scenarios {
-  with_tool(() => {
-    expect run_command("report x {limits}") == refusal("\"x\": no such file or folder")
-    expect run_command("report - {limits}", input: [0xff]) == refusal("the log isn't UTF-8")
-    expect run_command("report - {limits}", input: concat([example, "2027-01-06 sell type1 1"]))
-      == refusal("line 16: pile type1 counts as waste, so it can't be sold")
-    expect run_command("report - {limits}", input: "2027-01-09 load T1 a 1")
-      == refusal("today is 2027-01-08, but the log has already reached 2027-01-09")
-    expect run_command("report yard.log --max-kg -1 --max-days 1")
-      == refusal("--max-kg must be at least 0 (see --help)")
-    expect run_command("gate yard.log 950 Bay2 {limits}") == never_tipped_on("Bay2", "2027-01-08")
-    expect run_command("gate yard.log 951 'a\nYes' {limits}")
-      == refusal("PILE: can't have a control character in it (see --help)")
-  })
+  expect ask("report x") == refusal("\"x\": no such file or folder")
+  expect ask("report -", [0xff]) == refusal("the log isn't UTF-8")
+  expect ask("report -", concat([example, "2027-01-06 sell type1 1"]))
+    == refusal("line 16: pile type1 counts as waste, so it can't be sold")
+  expect ask("report -", "2027-01-09 load T1 a 1")
+    == refusal("today is 2027-01-08, but the log has already reached 2027-01-09")
+  expect ask("report yard.log", limits: "--max-kg -1 --max-days 1")
+    == refusal("--max-kg must be at least 0 (see --help)")
+  expect ask("gate yard.log 950 Bay2") == never_tipped_on("Bay2", "2027-01-08")
+  expect ask("gate yard.log 951 'a\nYes'")
+    == refusal("PILE: can't have a control character in it (see --help)")
 }
 
 test "--on leaves out the next day's result, and still checks the entries after it" with scenarios {
-  with_tool(() => {
-    lines =
-      run_command("report yard.log {limits} --on 2026-11-19").stdout.lines().map(line => "{line}")
-    expect lines[1] == "Waste held:      59,550 kg of 60,000 kg"
-    expect lines[3] == "May be sold:     nothing"
+  lines = ask("report yard.log --on 2026-11-19").stdout.lines().map(line => "{line}")
+  expect lines[1] == "Waste held:      59,550 kg of 60,000 kg"
+  expect lines[3] == "May be sold:     nothing"
 
-    log = concat([example, "2027-01-06 sell type1 1"])
-    expect run_command("gate - 1 {limits} --on 2026-11-19", input: log)
-      == refusal("line 16: pile type1 counts as waste, so it can't be sold")
-  })
+  log = concat([example, "2027-01-06 sell type1 1"])
+  expect ask("gate - 1 --on 2026-11-19", log)
+    == refusal("line 16: pile type1 counts as waste, so it can't be sold")
 }
 
 test "the gate's exit code allows for the product that a load would spoil" with scenarios {
-  (load, exit_code, verdict) = each((950, u8(0), "Yes"), (951, u8(1), "No"))
-  stdout = "{verdict}: there's room for 950 kg on type1, where a load would turn 10,000 kg of"
-    + " product back into waste\n"
-  with_tool(() => {
-    expect run_command("gate yard.log {load} type1 {limits} --on 2026-12-20")
-      == CommandResult { exit_code, stdout }
-  })
+  (load, exit_code, verdict) = each((950, 0, "Yes"), (951, 1, "No"))
+  expect ask("gate yard.log {load} type1 --on 2026-12-20") == answer(
+    "{verdict}: there's room for 950 kg on type1, where a load would turn 10,000 kg of product back"
+      + " into waste",
+    exit_code,
+  )
 }
 
 test "a stray space doesn't make the gate take a pile of product for a new pile" with scenarios {
   pile = each("type1 ", " type1")
-  with_tool(() => {
-    expect run_command("gate yard.log 9000 '{pile}' {limits} --on 2026-12-20")
-      == refusal("PILE: has to be one visible word that doesn't begin with # (see --help)")
-  })
+  expect ask("gate yard.log 9000 '{pile}' --on 2026-12-20")
+    == refusal("PILE: has to be one visible word that doesn't begin with # (see --help)")
 }
 
 type NamePiece = product | waste | letter | accent | space | tab | no_break_space | hash
@@ -187,21 +173,19 @@ table spelling(piece: NamePiece) -> Str {
 test "the gate's answer comes true when the load is logged" (pieces: NamePieces) with scenarios {
   pile = pieces.map(piece => spelling(piece)).join("")
   entry = "2027-01-08 load T9 {pile} 900"
-  with_tool(() => {
-    answer = run_command("gate yard.log 900 '{pile}' {limits}")
-    after = run_command("report - {limits}", input: concat([example, entry]))
-    is_logged_as_typed = after.exit_code == 0 and pile.words().list() == [pile[..]]
-    is_over = after.stdout.contains("OVER THE LIMIT")
-    expected: u8 = if not is_logged_as_typed { 2 } else if is_over { 1 } else { 0 }
-    if not is_logged_as_typed or pile == "bay2" or pile == "intake" {
-      expect answer.exit_code == expected
-    } else {
-      // A new name is refused until the log has used it.
-      expect answer == never_tipped_on(pile, "2027-01-08")
-      used = concat([example, "2027-01-08 load T8 {pile} 1\n2027-01-08 dispose {pile} 1"])
-      expect run_command("gate - 900 '{pile}' {limits}", input: used).exit_code == expected
-    }
-  })
+  reply = ask("gate yard.log 900 '{pile}'")
+  after = ask("report -", concat([example, entry]))
+  is_logged_as_typed = after.exit_code == 0 and pile.words().list() == [pile[..]]
+  is_over = after.stdout.contains("OVER THE LIMIT")
+  expected: u8 = if not is_logged_as_typed { 2 } else if is_over { 1 } else { 0 }
+  if not is_logged_as_typed or pile == "bay2" or pile == "intake" {
+    expect reply.exit_code == expected
+  } else {
+    // A new name is refused until the log has used it.
+    expect reply == never_tipped_on(pile, "2027-01-08")
+    used = concat([example, "2027-01-08 load T8 {pile} 1\n2027-01-08 dispose {pile} 1"])
+    expect ask("gate - 900 '{pile}'", used).exit_code == expected
+  }
 }
 
 test "sending a bad load back doesn't hide the overdue waste under it" with scenarios {
@@ -211,7 +195,7 @@ test "sending a bad load back doesn't hide the overdue waste under it" with scen
     2027-01-04 dispose intake 18000 T2
     """
 
-  stdout = """
+  expect ask("report - --on 2027-01-04", log) == answer("""
     Yard on 2027-01-04
     Waste held:      18,000 kg of 60,000 kg
     Gate can accept: 42,000 kg
@@ -226,12 +210,7 @@ test "sending a bad load back doesn't hide the overdue waste under it" with scen
     T1     2026-10-01  95 days  18,000 kg  intake  waste, not crushed
 
     Delivered 36,000 kg = on site 18,000 kg + sold 0 kg + disposed of 18,000 kg
-
-    """
-
-  with_tool(() => {
-    expect run_command("report - {limits} --on 2027-01-04", input: log) == CommandResult { stdout }
-  })
+    """)
 }
 
 test "a disposal can't take more of a ticket than lies in that pile" with scenarios {
@@ -243,10 +222,8 @@ test "a disposal can't take more of a ticket than lies in that pile" with scenar
     2027-01-07 dispose intake 6001 T2
     """
 
-  with_tool(() => {
-    expect run_command("report - {limits} --on 2027-01-07", input: log)
-      == refusal("line 5: pile intake holds 6,000 kg of ticket T2")
-  })
+  expect ask("report - --on 2027-01-07", log)
+    == refusal("line 5: pile intake holds 6,000 kg of ticket T2")
 }
 
 test "the report still shows a sample after product is added to its pile" with scenarios {
@@ -260,7 +237,7 @@ test "the report still shows a sample after product is added to its pile" with s
     2027-01-06 move bay2 type1 1000
     """
 
-  stdout = """
+  expect ask("report - --on 2027-01-06", log) == answer("""
     Yard on 2027-01-06
     Waste held:      0 kg of 60,000 kg
     Gate can accept: 60,000 kg
@@ -272,12 +249,7 @@ test "the report still shows a sample after product is added to its pile" with s
     type1  13,000 kg  2 days  product, sample at the lab can only fail it
 
     Delivered 20,000 kg = on site 20,000 kg + sold 0 kg + disposed of 0 kg
-
-    """
-
-  with_tool(() => {
-    expect run_command("report - {limits} --on 2027-01-06", input: log) == CommandResult { stdout }
-  })
+    """)
 }
 
 test "each batch says what a sample could do to its pile, after disposals too" with scenarios {
@@ -297,19 +269,14 @@ test "each batch says what a sample could do to its pile, after disposals too" w
     2027-01-08 dispose bay3 1000
     """
 
-  stdout = """
+  expect ask("batches - --on 2027-01-08", log) == answer("""
     Batch  Arrived        Age     Weight  Pile    Status
     T1     2027-01-04  4 days   5,000 kg  bay2    product, sample at the lab
     T1     2027-01-04  4 days   2,000 kg  bay3    waste, untested, sample at the lab can only fail it
     T1     2027-01-04  4 days  12,000 kg  type1   waste, not crushed, sample at the lab can only fail it
     T3     2027-01-08  0 days   3,500 kg  bay3    waste, untested, sample at the lab can only fail it
     T3     2027-01-08  0 days   3,000 kg  intake  waste, not crushed
-
-    """
-
-  with_tool(() => {
-    expect run_command("batches - {limits} --on 2027-01-08", input: log) == CommandResult { stdout }
-  })
+    """)
 }
 
 test "a slip in a declared pile's name doesn't leave that pile on sale" with scenarios {
@@ -324,10 +291,7 @@ test "a slip in a declared pile's name doesn't leave that pile on sale" with sce
     2027-01-06 sell type1 5000
     """
 
-  with_tool(() => {
-    expect run_command("report - {limits} --on 2027-01-06", input: log)
-      == refusal("line 7: pile Type1 hasn't been declared")
-  })
+  expect ask("report - --on 2027-01-06", log) == refusal("line 7: pile Type1 hasn't been declared")
 }
 
 test "a declaration outlasts its pile, and an older pile can still be drawn from" with scenarios {
@@ -343,7 +307,7 @@ test "a declaration outlasts its pile, and an older pile can still be drawn from
     2027-01-07 crush old type1 1000
     """
 
-  stdout = """
+  expect ask("report - --on 2027-01-07", log) == answer("""
     Yard on 2027-01-07
     Waste held:      14,000 kg of 60,000 kg
     Gate can accept: 46,000 kg
@@ -355,12 +319,7 @@ test "a declaration outlasts its pile, and an older pile can still be drawn from
     type1  10,000 kg  3 days  waste, untested, sample at the lab can only fail it
 
     Delivered 20,000 kg = on site 14,000 kg + sold 0 kg + disposed of 6,000 kg
-
-    """
-
-  with_tool(() => {
-    expect run_command("report - {limits} --on 2027-01-07", input: log) == CommandResult { stdout }
-  })
+    """)
 }
 
 test "the gate goes by the piles that were declared by the end of the day" with scenarios {
@@ -370,16 +329,12 @@ test "the gate goes by the piles that were declared by the end of the day" with 
     2027-01-06 pile bay2
     """
 
-  yes = CommandResult { stdout: "Yes: there's room for 40,000 kg on a new pile called bay2\n" }
-  with_tool(() => {
-    expect run_command("gate - 9000 bay2 {limits} --on 2027-01-04", input: log)
-      == never_tipped_on("bay2", "2027-01-04")
-    expect run_command("gate - 9000 bay2 {limits} --on 2027-01-05", input: log)
-      == refusal("pile bay2 hasn't been declared")
-    expect run_command("gate - 9000 bay2 {limits} --on 2027-01-06", input: log) == yes
-    expect run_command("gate - 9000 {limits} --on 2027-01-05", input: log).stdout
-      == "Yes: there's room for 40,000 kg on a pile of waste or on bare ground\n"
-  })
+  yes = answer("Yes: there's room for 40,000 kg on a new pile called bay2")
+  expect ask("gate - 9000 bay2 --on 2027-01-04", log) == never_tipped_on("bay2", "2027-01-04")
+  expect ask("gate - 9000 bay2 --on 2027-01-05", log) == refusal("pile bay2 hasn't been declared")
+  expect ask("gate - 9000 bay2 --on 2027-01-06", log) == yes
+  expect ask("gate - 9000 --on 2027-01-05", log).stdout
+    == "Yes: there's room for 40,000 kg on a pile of waste or on bare ground\n"
 }
 
 type SomePile = intake | bay2 | spare
@@ -391,21 +346,19 @@ test "once piles are declared, the gate refuses just those that the log would" (
 ) with scenarios {
   log = concat([example, declared.map(name => "2027-01-08 pile {name.name}\n").join("")])
   entry = "2027-01-08 load T9 {pile.name} 900"
-  with_tool(() => {
-    answer = run_command("gate - 900 {pile.name} {limits}", input: log)
-    after = run_command("report - {limits}", input: concat([log, entry]))
-    if declared.is_empty() and pile == :spare {
-      expect answer == never_tipped_on("spare", "2027-01-08")
-      expect after.exit_code == 0
-    } else if declared.is_empty() or declared.has(pile) {
-      emptied = concat([example, "2027-01-08 load T8 spare 1\n2027-01-08 dispose spare 1"])
-      expect answer == run_command("gate - 900 {pile.name} {limits}", input: emptied)
-      expect after.exit_code == 0
-    } else {
-      expect answer == refusal("pile {pile.name} hasn't been declared")
-      expect after.exit_code == 2
-    }
-  })
+  reply = ask("gate - 900 {pile.name}", log)
+  after = ask("report -", concat([log, entry]))
+  if declared.is_empty() and pile == :spare {
+    expect reply == never_tipped_on("spare", "2027-01-08")
+    expect after.exit_code == 0
+  } else if declared.is_empty() or declared.has(pile) {
+    emptied = concat([example, "2027-01-08 load T8 spare 1\n2027-01-08 dispose spare 1"])
+    expect reply == ask("gate - 900 {pile.name}", emptied)
+    expect after.exit_code == 0
+  } else {
+    expect reply == refusal("pile {pile.name} hasn't been declared")
+    expect after.exit_code == 2
+  }
 }
 
 test "a period shows a morning over the limit that a pass put right" with scenarios {
@@ -424,7 +377,7 @@ test "a period shows a morning over the limit that a pass put right" with scenar
     2026-02-01 sell bay2 5000
     """
 
-  stdout = """
+  expect ask("period - 2026-01-01 --on 2026-01-31", log) == answer("""
     Yard from 2026-01-01 to 2026-01-31
     Most waste held: 63,000 kg of 60,000 kg, on 2026-01-08
 
@@ -439,13 +392,7 @@ test "a period shows a morning over the limit that a pass put right" with scenar
 
     Breach      From        To             Worst  Began
     over limit  2026-01-08  2026-01-08  3,000 kg  line 8
-
-    """
-
-  with_tool(() => {
-    expect run_command("period - 2026-01-01 {limits} --on 2026-01-31", input: log)
-      == CommandResult { stdout }
-  })
+    """)
 }
 
 test "a period counts material each time that it changes" with scenarios {
@@ -472,7 +419,7 @@ test "a period counts material each time that it changes" with scenarios {
     2027-01-15 crush c c 100
     """
 
-  stdout = """
+  expect ask("period - 2027-01-04 --on 2027-01-15", log) == answer("""
     Yard from 2027-01-04 to 2027-01-15
     Most waste held: 40,000 kg of 60,000 kg, on 2027-01-04
 
@@ -486,13 +433,7 @@ test "a period counts material each time that it changes" with scenarios {
     At the end      21,000 kg   18,970 kg
 
     No breach of the permit
-
-    """
-
-  with_tool(() => {
-    expect run_command("period - 2027-01-04 {limits} --on 2027-01-15", input: log)
-      == CommandResult { stdout }
-  })
+    """)
 }
 
 test "a period shows waste going overdue on days with no entries" with scenarios {
@@ -502,7 +443,7 @@ test "a period shows waste going overdue on days with no entries" with scenarios
     2026-12-01 load T3 intake 9000
     """
 
-  stdout = """
+  expect ask("period - 2026-12-01 --on 2027-01-31", log) == answer("""
     Yard from 2026-12-01 to 2027-01-31
     Most waste held: 39,000 kg of 60,000 kg, on 2026-12-01
 
@@ -517,13 +458,7 @@ test "a period shows waste going overdue on days with no entries" with scenarios
 
     Breach   From        To              Worst  Began
     overdue  2026-12-31  2027-01-31  30,000 kg  start of day
-
-    """
-
-  with_tool(() => {
-    expect run_command("period - 2026-12-01 {limits} --on 2027-01-31", input: log)
-      == CommandResult { stdout }
-  })
+    """)
 }
 
 test "waste that passes on its 91st day has broken the permit, and so has old product that's spoiled"
@@ -542,7 +477,7 @@ test "waste that passes on its 91st day has broken the permit, and so has old pr
     2027-01-11 result S2 pass
     """
 
-  stdout = """
+  expect ask("period - 2026-12-01 --on 2027-01-31", log) == answer("""
     Yard from 2026-12-01 to 2027-01-31
     Most waste held: 65,000 kg of 60,000 kg, on 2027-01-06
 
@@ -559,13 +494,7 @@ test "waste that passes on its 91st day has broken the permit, and so has old pr
     overdue     2026-12-31  2026-12-31  18,000 kg  start of day
     over limit  2027-01-06  2027-01-11   5,000 kg  line 9
     overdue     2027-01-06  2027-01-11  15,000 kg  line 9
-
-    """
-
-  with_tool(() => {
-    expect run_command("period - 2026-12-01 {limits} --on 2027-01-31", input: log)
-      == CommandResult { stdout }
-  })
+    """)
 }
 
 test "a period joins consecutive days over the limit, and cuts them to its own" with scenarios {
@@ -580,7 +509,7 @@ test "a period joins consecutive days over the limit, and cuts them to its own" 
     2026-01-11 load T5 intake 20000
     """
 
-  stdout = """
+  expect ask("period - 2026-01-01 --on 2026-01-10", log) == answer("""
     Yard from 2026-01-01 to 2026-01-10
     Most waste held: 70,000 kg of 60,000 kg, on 2026-01-01
 
@@ -597,19 +526,13 @@ test "a period joins consecutive days over the limit, and cuts them to its own" 
     over limit  2026-01-01  2026-01-02  10,000 kg  start of day
     over limit  2026-01-04  2026-01-05  10,000 kg  line 3
     over limit  2026-01-10  2026-01-10       1 kg  line 7
-
-    """
-
-  with_tool(() => {
-    expect run_command("period - 2026-01-01 {limits} --on 2026-01-10", input: log)
-      == CommandResult { stdout }
-  })
+    """)
 }
 
 test "a period before the first entry is empty" with scenarios {
   log = "2027-01-04 load T1 intake 18000"
 
-  stdout = """
+  expect ask("period - 2027-01-03 --on 2027-01-03", log) == answer("""
     Yard from 2027-01-03 to 2027-01-03
     Most waste held: 0 kg of 60,000 kg, on 2027-01-03
 
@@ -623,27 +546,19 @@ test "a period before the first entry is empty" with scenarios {
     At the end      0 kg     0 kg
 
     No breach of the permit
-
-    """
-
-  with_tool(() => {
-    expect run_command("period - 2027-01-03 {limits} --on 2027-01-03", input: log)
-      == CommandResult { stdout }
-  })
+    """)
 }
 
 test "a FROM that isn't a date, or is after the last day, is quoted" with scenarios {
   log = "2027-01-04 load T1 intake 18000"
-  with_tool(() => {
-    expect run_command("period - 2027-01-06 {limits} --on 2027-01-05", input: log)
-      == refusal(`FROM: "2027-01-06" is after the last day, 2027-01-05`)
-    expect run_command("period - 2027-01-09 {limits}", input: "a bad log")
-      == refusal(`FROM: "2027-01-09" is after the last day, 2027-01-08`)
-    for from in ["2027-02-30", "2027-1-4", "last week", "-1", ""] {
-      expect run_command("period - '{from}' {limits}", input: log)
-        == refusal("FROM: \"{from}\" isn't a date such as 2027-01-31")
-    }
-  })
+  expect ask("period - 2027-01-06 --on 2027-01-05", log)
+    == refusal(`FROM: "2027-01-06" is after the last day, 2027-01-05`)
+  expect ask("period - 2027-01-09", "a bad log")
+    == refusal(`FROM: "2027-01-09" is after the last day, 2027-01-08`)
+  for from in ["2027-02-30", "2027-1-4", "last week", "-1", ""] {
+    expect ask("period - '{from}'", log)
+      == refusal("FROM: \"{from}\" isn't a date such as 2027-01-31")
+  }
 }
 
 test "a period refuses the same logs as a report" with scenarios {
@@ -653,27 +568,23 @@ test "a period refuses the same logs as a report" with scenarios {
     ("2027-01-09 load T1 intake 18000\n", ""),
   )
 
-  with_tool(() => {
-    answer = run_command("period - 2027-01-01 {limits} {on}", input: log)
-    expect answer.exit_code == 2 and answer.stdout == ""
-    expect answer.stderr.contains("line 2") or answer.stderr.contains("today is 2027-01-08")
-    expect answer == run_command("report - {limits} {on}", input: log)
-  })
+  reply = ask("period - 2027-01-01 {on}", log)
+  expect reply.exit_code == 2 and reply.stdout == ""
+  expect reply.stderr.contains("line 2") or reply.stderr.contains("today is 2027-01-08")
+  expect reply == ask("report - {on}", log)
 }
 
 test "a period runs to the end of today, in the local time zone" with scenarios {
   (time_zone, day) = each(("UTC", "2027-01-08"), ("JST-9", "2027-01-09"))
-  with_tool(time_zone, () => {
-    answer = run_command("period yard.log 2027-01-01 {limits}")
-    expect answer.stdout.starts_with("Yard from 2027-01-01 to {day}\n")
-    expect answer == run_command("period yard.log 2027-01-01 {limits} --on {day}")
-  })
+  reply = ask("period yard.log 2027-01-01", time_zone: time_zone)
+  expect reply.stdout.starts_with("Yard from 2027-01-01 to {day}\n")
+  expect reply == ask("period yard.log 2027-01-01 --on {day}", time_zone: time_zone)
 }
 
 test "a crushed load on bare ground needs a sample" with scenarios {
   log = "2027-01-04 load T7 type1 18400 crushed"
 
-  stdout = """
+  expect ask("report - --on 2027-01-05", log) == answer("""
     Yard on 2027-01-05
     Waste held:      18,400 kg of 60,000 kg
     Gate can accept: 41,600 kg
@@ -684,12 +595,7 @@ test "a crushed load on bare ground needs a sample" with scenarios {
     type1  18,400 kg   1 day  waste, untested
 
     Delivered 18,400 kg = on site 18,400 kg + sold 0 kg + disposed of 0 kg
-
-    """
-
-  with_tool(() => {
-    expect run_command("report - {limits} --on 2027-01-05", input: log) == CommandResult { stdout }
-  })
+    """)
 }
 
 test "a crushed load is sampled and sold with the pile that it joins" with scenarios {
@@ -702,16 +608,11 @@ test "a crushed load is sampled and sold with the pile that it joins" with scena
     2027-01-11 sell type1 15000
     """
 
-  stdout = """
+  expect ask("batches - --on 2027-01-11", log) == answer("""
     Batch  Arrived        Age    Weight  Pile    Status
     T1     2027-01-04  7 days  8,000 kg  intake  waste, not crushed
     T2     2027-01-06  5 days  6,000 kg  type1   product
-
-    """
-
-  with_tool(() => {
-    expect run_command("batches - {limits} --on 2027-01-11", input: log) == CommandResult { stdout }
-  })
+    """)
 }
 
 test "a crushed load leaves each pile of waste with the status it had" with scenarios {
@@ -727,7 +628,7 @@ test "a crushed load leaves each pile of waste with the status it had" with scen
     2027-01-11 dispose type1 500 T4
     """
 
-  stdout = """
+  expect ask("report - --on 2027-01-11", log) == answer("""
     Yard on 2027-01-11
     Waste held:      35,500 kg of 60,000 kg
     Gate can accept: 24,500 kg
@@ -740,12 +641,7 @@ test "a crushed load leaves each pile of waste with the status it had" with scen
     type1   12,500 kg  7 days  waste, untested
 
     Delivered 36,000 kg = on site 35,500 kg + sold 0 kg + disposed of 500 kg
-
-    """
-
-  with_tool(() => {
-    expect run_command("report - {limits} --on 2027-01-11", input: log) == CommandResult { stdout }
-  })
+    """)
 }
 
 test "a period counts crushed loads as delivered, and toward both limits" with scenarios {
@@ -757,7 +653,7 @@ test "a period counts crushed loads as delivered, and toward both limits" with s
     2027-01-05 sell type1 20000
     """
 
-  stdout = """
+  expect ask("period - 2026-12-01 --on 2027-01-05", log) == answer("""
     Yard from 2026-12-01 to 2027-01-05
     Most waste held: 63,000 kg of 60,000 kg, on 2026-12-30
 
@@ -773,28 +669,19 @@ test "a period counts crushed loads as delivered, and toward both limits" with s
     Breach      From        To              Worst  Began
     over limit  2026-12-30  2027-01-04   3,000 kg  line 2
     overdue     2026-12-31  2027-01-04  18,000 kg  start of day
-
-    """
-
-  with_tool(() => {
-    expect run_command("period - 2026-12-01 {limits} --on 2027-01-05", input: log)
-      == CommandResult { stdout }
-  })
+    """)
 }
 
 test "the gate counts a crushed load as waste, and warns when it's overdue" with scenarios {
   log = "2026-10-01 load T1 type1 18000 crushed"
 
-  stdout = """
-    No: there's room for 42,000 kg on type1
-    OVERDUE: 18,000 kg of waste has been held for more than 90 days
-
+  expect ask("gate - 42001 type1 --on 2026-12-31", log) == answer(
     """
-
-  with_tool(() => {
-    expect run_command("gate - 42001 type1 {limits} --on 2026-12-31", input: log)
-      == CommandResult { exit_code: 1, stdout }
-  })
+      No: there's room for 42,000 kg on type1
+      OVERDUE: 18,000 kg of waste has been held for more than 90 days
+      """,
+    exit_code: 1,
+  )
 }
 
 test "a ticket, a pile or a comment can still say crushed" with scenarios {
@@ -804,17 +691,12 @@ test "a ticket, a pile or a comment can still say crushed" with scenarios {
     2027-01-04 load T3 bay3 7000 crushed # from the depot job
     """
 
-  stdout = """
+  expect ask("batches - --on 2027-01-04", log) == answer("""
     Batch    Arrived        Age    Weight  Pile     Status
     crushed  2027-01-04  0 days  5,000 kg  crushed  waste, not crushed
     T2       2027-01-04  0 days  6,000 kg  bay2     waste, not crushed
     T3       2027-01-04  0 days  7,000 kg  bay3     waste, untested
-
-    """
-
-  with_tool(() => {
-    expect run_command("batches - {limits} --on 2027-01-04", input: log) == CommandResult { stdout }
-  })
+    """)
 }
 
 test "a slip in the word crushed is refused, and the message shows the form" with scenarios {
@@ -823,10 +705,8 @@ test "a slip in the word crushed is refused, and the message shows the form" wit
     2027-01-05 load T2 type1 9000 Crushed
     """
 
-  with_tool(() => {
-    expect run_command("report - {limits} --on 2027-01-05", input: log)
-      == refusal("line 2: expected DATE load TICKET PILE KG [crushed]")
-  })
+  expect ask("report - --on 2027-01-05", log)
+    == refusal("line 2: expected DATE load TICKET PILE KG [crushed]")
 }
 
 test "a crushed load can't be tipped on a pile that wasn't declared" with scenarios {
@@ -836,10 +716,7 @@ test "a crushed load can't be tipped on a pile that wasn't declared" with scenar
     2027-01-05 load T2 Type1 9000 crushed
     """
 
-  with_tool(() => {
-    expect run_command("report - {limits} --on 2027-01-05", input: log)
-      == refusal("line 3: pile Type1 hasn't been declared")
-  })
+  expect ask("report - --on 2027-01-05", log) == refusal("line 3: pile Type1 hasn't been declared")
 }
 
 // From 2026-12-31, 25,000 kg of what's left is more than 90 days old.
@@ -853,25 +730,23 @@ const aging_product = """
   """
 
 test "the gate has no room on product that a load would make overdue" with scenarios {
-  stdout = "No: there's room for 0 kg on type1, where a load would turn 45,000 kg of product back"
-    + " into waste, and make 25,000 kg of it overdue\n"
-  with_tool(() => {
-    expect run_command("gate - 9000 type1 {limits} --on 2026-12-31", input: aging_product)
-      == CommandResult { exit_code: 1, stdout }
-  })
+  expect ask("gate - 9000 type1 --on 2026-12-31", aging_product) == answer(
+    "No: there's room for 0 kg on type1, where a load would turn 45,000 kg of product back into"
+      + " waste, and make 25,000 kg of it overdue",
+    exit_code: 1,
+  )
 }
 
 test "product has room on its 90th day, and overdue waste only brings a warning" with scenarios {
   log = "2026-09-01 load T0 intake 4000\n{aging_product}"
-  warning = "OVERDUE: 4,000 kg of waste has been held for more than 90 days\n"
-  stdout = "Yes: there's room for 11,000 kg on type1, where a load would turn 45,000 kg of product"
-    + " back into waste\n{warning}"
-  with_tool(() => {
-    expect run_command("gate - 11000 type1 {limits} --on 2026-12-30", input: log)
-      == CommandResult { stdout }
-    expect run_command("gate - 56000 intake {limits} --on 2026-12-31", input: log)
-      == CommandResult { stdout: "Yes: there's room for 56,000 kg on intake\n{warning}" }
-  })
+  warning = "OVERDUE: 4,000 kg of waste has been held for more than 90 days"
+  expect ask("gate - 11000 type1 --on 2026-12-30", log) == answer(
+    "Yes: there's room for 11,000 kg on type1, where a load would turn 45,000 kg of product back"
+      + " into waste\n{warning}"
+  )
+
+  expect ask("gate - 56000 intake --on 2026-12-31", log)
+    == answer("Yes: there's room for 56,000 kg on intake\n{warning}")
 }
 
 // Each command, asked about a log on standard input.
@@ -883,61 +758,47 @@ test "--on doesn't hide a load whose date was mistyped into the future" with sce
 
   question = each(questions)
   log = "{first} load T1 a 5000\n{slip} load T2 a 60000\n"
-  with_tool(() => {
-    expect run_command("{question} {limits} --on {on}", input: log)
-      == refusal("today is 2027-01-08, but the log has already reached {slip}")
-    expect run_command("{question} {limits} --on {on}", input: "{log}{slip} sell a 1")
-      == refusal("line 3: pile a counts as waste, so it can't be sold")
-  })
+  expect ask("{question} --on {on}", log)
+    == refusal("today is 2027-01-08, but the log has already reached {slip}")
+  expect ask("{question} --on {on}", "{log}{slip} sell a 1")
+    == refusal("line 3: pile a counts as waste, so it can't be sold")
 }
 
 test "a log can run up to today or the --on day, whichever is later" with scenarios {
   (time_zone, today) = each(("UTC", 8), ("JST-9", 9))
-  with_tool(time_zone, () => {
-    for last in 8..=10 {
-      log = "2027-01-04 load T1 a 1\n2027-01-{last.zero_pad(2)} pile a\n\n#2030-01-01 pile b\n"
-      for on in 7..=10 {
-        for question in questions {
-          answer = run_command("{question} {limits} --on 2027-01-{on.zero_pad(2)}", input: log)
-          expect answer.exit_code == if last > today and last > on { 2 } else { 0 }
-        }
+  for last in 8..=10 {
+    log = "2027-01-04 load T1 a 1\n2027-01-{last.zero_pad(2)} pile a\n\n#2030-01-01 pile b\n"
+    for on in 7..=10 {
+      for question in questions {
+        reply = ask("{question} --on 2027-01-{on.zero_pad(2)}", log, time_zone: time_zone)
+        expect reply.exit_code == if last > today and last > on { 2 } else { 0 }
       }
     }
-  })
+  }
 }
 
 test "--on only needs the time zone if there's an entry after its day" with scenarios {
-  with_tool("Nowhere/Land", () => {
-    expect run_command("report yard.log {limits} --on 2027-01-05").exit_code == 0
-    expect run_command("report yard.log {limits} --on 2027-01-04").exit_code == 2
-  })
+  expect ask("report yard.log --on 2027-01-05", time_zone: "Nowhere/Land").exit_code == 0
+  expect ask("report yard.log --on 2027-01-04", time_zone: "Nowhere/Land").exit_code == 2
 }
 
 test "the gate doesn't take a stray word for a new pile" with scenarios {
   (kg, word) = each((18, "400"), (20000, "crushed"), (1, "Intake"), (1, "T1"))
   log = "2027-01-04 load T1 intake 55000\n"
-  with_tool(() => {
-    expect run_command("gate - {kg} {word} {limits} --on 2027-01-05", input: log)
-      == never_tipped_on(word, "2027-01-05")
-  })
+  expect ask("gate - {kg} {word} --on 2027-01-05", log) == never_tipped_on(word, "2027-01-05")
 }
 
 test "the gate knows a pile from the day that anything is first tipped on it" with scenarios {
   entry = each("load T2 b 5", "load T2 b 5 crushed", "crush a b 5", "move a b 5")
   log = "2027-01-04 load T1 a 5\n2027-01-06 {entry}\n"
-  with_tool(() => {
-    expect run_command("gate - 1 b {limits} --on 2027-01-05", input: log)
-      == never_tipped_on("b", "2027-01-05")
-    expect run_command("gate - 1 b {limits} --on 2027-01-06", input: log).exit_code == 0
-  })
+  expect ask("gate - 1 b --on 2027-01-05", log) == never_tipped_on("b", "2027-01-05")
+  expect ask("gate - 1 b --on 2027-01-06", log).exit_code == 0
 }
 
 test "the gate calls an emptied pile new" with scenarios {
   log = "2027-01-04 load T1 intake 18000\n2027-01-05 crush intake type1 18000\n"
-  with_tool(() => {
-    expect run_command("gate - 42000 intake {limits} --on 2027-01-05", input: log)
-      == CommandResult { stdout: "Yes: there's room for 42,000 kg on a new pile called intake\n" }
-  })
+  expect ask("gate - 42000 intake --on 2027-01-05", log)
+    == answer("Yes: there's room for 42,000 kg on a new pile called intake")
 }
 
 test "a ticket that's written as #T2 doesn't lose the OVERDUE warning" with scenarios {
@@ -948,12 +809,10 @@ test "a ticket that's written as #T2 doesn't lose the OVERDUE warning" with scen
     """
 
   question = each(questions)
-  with_tool(() => {
-    expect run_command("{question} {limits} --on 2027-01-05", input: log) == refusal(
-      `line 3: "#T2" could be a ticket or a comment. Write a ticket without the #, or put a space`
-        + " after the # for a comment"
-    )
-  })
+  expect ask("{question} --on 2027-01-05", log) == refusal(
+    `line 3: "#T2" could be a ticket or a comment. Write a ticket without the #, or put a space`
+      + " after the # for a comment"
+  )
 }
 
 test "any other comment on a load or a disposal is still a comment" with scenarios {
@@ -965,7 +824,7 @@ test "any other comment on a load or a disposal is still a comment" with scenari
     2026-11-12 result S2 pass
     """
 
-  stdout = """
+  expect ask("report - --on 2026-11-11", log) == answer("""
     Yard on 2026-11-11
     Waste held:      46,000 kg of 60,000 kg
     Gate can accept: 14,000 kg
@@ -976,63 +835,38 @@ test "any other comment on a load or a disposal is still a comment" with scenari
     type1  46,000 kg  41 days  waste, untested, sample at the lab can only fail it
 
     Delivered 52,000 kg = on site 46,000 kg + sold 5,000 kg + disposed of 1,000 kg
-
-    """
-
-  with_tool(() => {
-    expect run_command("report - {limits} --on 2026-11-11", input: log) == CommandResult { stdout }
-  })
+    """)
 }
 
 test "a log of nothing but white space is refused" with scenarios {
   log = each("", "\n", " \t\r\n\r\n", "\u{feff}", "\u{feff}\n", "\u{a0}\u{c}\u{2028}")
-  with_tool(() => {
-    for question in questions {
-      for on in ["", "--on 2027-01-05"] {
-        expect run_command("{question} {limits} {on}", input: log) == refusal("the log is empty")
-      }
+  for question in questions {
+    for on in ["", "--on 2027-01-05"] {
+      expect ask("{question} {on}", log) == refusal("the log is empty")
     }
-  })
+  }
 }
 
 test "a log of only comments is an empty yard" with scenarios {
   question = each(questions)
-  with_tool(() => {
-    expect run_command("{question} {limits}", input: "\n#\n").exit_code == 0
-  })
-}
-
-test "a reader that goes away ends the tool with 141" with scenarios {
-  with_tool(() => {
-    process = start_command("report yard.log {limits}")
-    process.close_output()
-    expect process.wait_for_exit(1m) == 141
-  })
+  expect ask(question, "\n#\n").exit_code == 0
 }
 
 const mistyped_year = "2026-12-28 load T1 a 5000\n9026-12-30 load T2 a 600\n"
 
 test "without --on, a late entry is refused, and a bad line ahead of it" with scenarios {
   question = each(questions)
-  with_tool(() => {
-    expect run_command("{question} {limits}", input: mistyped_year)
-      == refusal("today is 2027-01-08, but the log has already reached 9026-12-30")
-    expect run_command("{question} {limits}", input: "{mistyped_year}9026-12-30 sell a 1")
-      == refusal("line 3: pile a counts as waste, so it can't be sold")
-  })
+  expect ask(question, mistyped_year)
+    == refusal("today is 2027-01-08, but the log has already reached 9026-12-30")
+  expect ask(question, "{mistyped_year}9026-12-30 sell a 1")
+    == refusal("line 3: pile a counts as waste, so it can't be sold")
 }
 
 test "an --on day that's as late as the last entry gets its answer" with scenarios {
-  stdout = """
+  expect ask("gate - 54400 --on 9026-12-30", mistyped_year) == answer("""
     Yes: there's room for 54,400 kg on a pile of waste or on bare ground
     OVERDUE: 5,000 kg of waste has been held for more than 90 days
-
-    """
-
-  with_tool(() => {
-    expect run_command("gate - 54400 {limits} --on 9026-12-30", input: mistyped_year)
-      == CommandResult { stdout }
-  })
+    """)
 }
 
 test "a # only begins a comment at the start of a word" with scenarios {
@@ -1040,22 +874,17 @@ test "a # only begins a comment at the start of a word" with scenarios {
     + "2026-12-02 load T2 bay#2 4000 #wet\r\n2026-12-03 crush bay#1 bay#1 5999\r\n"
     + "2026-12-03 crush bay#2 bay#2 4000\r\n2026-12-03 dispose bay#2 100 #\r\n"
 
-  stdout = """
+  expect ask("batches - --on 2026-12-03", log) == answer("""
     Batch  Arrived        Age    Weight  Pile   Status
     T1     2026-12-01  2 days  6,000 kg  bay#1  waste, not crushed
     T2     2026-12-02   1 day  3,900 kg  bay#2  waste, untested
-
-    """
-
-  with_tool(() => {
-    expect run_command("batches - {limits} --on 2026-12-03", input: log) == CommandResult { stdout }
-  })
+    """)
 }
 
 test "an entry that's commented out doesn't make the log late" with scenarios {
   log = "# A new yard\n\n#9026-12-30 load T1 a 5000\n"
 
-  stdout = """
+  expect ask("report - --on 2026-12-31", log) == answer("""
     Yard on 2026-12-31
     Waste held:      0 kg of 60,000 kg
     Gate can accept: 60,000 kg
@@ -1063,12 +892,7 @@ test "an entry that's commented out doesn't make the log late" with scenarios {
     Needs sampling:  nothing
 
     Delivered 0 kg = on site 0 kg + sold 0 kg + disposed of 0 kg
-
-    """
-
-  with_tool(() => {
-    expect run_command("report - {limits} --on 2026-12-31", input: log) == CommandResult { stdout }
-  })
+    """)
 }
 
 test "a fail reaches only what was sampled, and a second sample doesn't undo it" with scenarios {
@@ -1084,7 +908,7 @@ test "a fail reaches only what was sampled, and a second sample doesn't undo it"
     2026-12-08 result S3 pass
     """
 
-  stdout = """
+  expect ask("report - --on 2026-12-08", log) == answer("""
     Yard on 2026-12-08
     Waste held:      17,000 kg of 60,000 kg
     Gate can accept: 43,000 kg
@@ -1102,19 +926,14 @@ test "a fail reaches only what was sampled, and a second sample doesn't undo it"
     T1     2026-09-01  98 days  12,000 kg  type1  waste, failed
 
     Delivered 20,000 kg = on site 20,000 kg + sold 0 kg + disposed of 0 kg
-
-    """
-
-  with_tool(() => {
-    expect run_command("report - {limits} --on 2026-12-08", input: log) == CommandResult { stdout }
-  })
+    """)
 }
 
 test "nothing is overdue in a period under the longest permit" with scenarios {
   log = "0001-01-01 load T1 a 5000\n2026-12-30 load T2 a 600\n2026-12-30 dispose a 600\n"
   permit = "--max-kg 5000 --max-days {Int.max_value()}"
 
-  stdout = """
+  expect ask("period - 2026-12-01 --on 2026-12-31", log, limits: permit) == answer("""
     Yard from 2026-12-01 to 2026-12-31
     Most waste held: 5,600 kg of 5,000 kg, on 2026-12-30
 
@@ -1129,11 +948,13 @@ test "nothing is overdue in a period under the longest permit" with scenarios {
 
     Breach      From        To           Worst  Began
     over limit  2026-12-30  2026-12-30  600 kg  line 2
+    """)
+}
 
-    """
-
+test "a reader that goes away ends the tool with 141" with scenarios {
   with_tool(() => {
-    expect run_command("period - 2026-12-01 {permit} --on 2026-12-31", input: log)
-      == CommandResult { stdout }
+    process = start_command("report yard.log {usual_limits}")
+    process.close_output()
+    expect process.wait_for_exit(1m) == 141
   })
 }
