@@ -170,22 +170,41 @@ table spelling(piece: NamePiece) -> Str {
   :hash           => "#"
 }
 
+fn name_of(pieces: NamePieces) -> Text { pieces.map(piece => spelling(piece)).join("") }
+
+fn is_in_example(pile: Str) -> Bool { pile == "bay2" or pile == "intake" }
+
+// The example, after a pile of this name has come and gone.
+fn example_with_emptied(pile: Str) -> List<u8> {
+  concat([example, "2027-01-08 load T8 {pile} 1\n2027-01-08 dispose {pile} 1\n"])
+}
+
+fn report_after_load(log: [u8], pile: Str) -> CommandResult {
+  ask("report -", concat([log, "2027-01-08 load T9 {pile} 900"]))
+}
+
+fn can_be_logged(pile: Str) -> Bool {
+  pile.words().list() == [pile] and report_after_load(example, pile).exit_code == 0
+}
+
+test "the gate refuses a name that the log couldn't have" (pieces: NamePieces) with scenarios {
+  pile = name_of(pieces)
+  if can_be_logged(pile) { return }
+  expect ask("gate yard.log 900 '{pile}'").exit_code == 2
+}
+
+test "the gate refuses a name that the log hasn't used yet" (pieces: NamePieces) with scenarios {
+  pile = name_of(pieces)
+  if is_in_example(pile) or not can_be_logged(pile) { return }
+  expect ask("gate yard.log 900 '{pile}'") == never_tipped_on(pile, "2027-01-08")
+}
+
 test "the gate's answer comes true when the load is logged" (pieces: NamePieces) with scenarios {
-  pile = pieces.map(piece => spelling(piece)).join("")
-  entry = "2027-01-08 load T9 {pile} 900"
-  reply = ask("gate yard.log 900 '{pile}'")
-  after = ask("report -", concat([example, entry]))
-  is_logged_as_typed = after.exit_code == 0 and pile.words().list() == [pile[..]]
-  is_over = after.stdout.contains("OVER THE LIMIT")
-  expected: u8 = if not is_logged_as_typed { 2 } else if is_over { 1 } else { 0 }
-  if not is_logged_as_typed or pile == "bay2" or pile == "intake" {
-    expect reply.exit_code == expected
-  } else {
-    // A new name is refused until the log has used it.
-    expect reply == never_tipped_on(pile, "2027-01-08")
-    used = concat([example, "2027-01-08 load T8 {pile} 1\n2027-01-08 dispose {pile} 1"])
-    expect ask("gate - 900 '{pile}'", used).exit_code == expected
-  }
+  pile = name_of(pieces)
+  if not can_be_logged(pile) { return }
+  log = if is_in_example(pile) { copy example } else { example_with_emptied(pile) }
+  is_over = report_after_load(log, pile).stdout.contains("OVER THE LIMIT")
+  expect ask("gate - 900 '{pile}'", log).exit_code == if is_over { 1 } else { 0 }
 }
 
 test "sending a bad load back doesn't hide the overdue waste under it" with scenarios {
@@ -338,27 +357,40 @@ test "the gate goes by the piles that were declared by the end of the day" with 
 }
 
 type SomePile = intake | bay2 | spare
-type SomePiles = List<SomePile> where it.size <= 3
+type SomePiles = List<SomePile> where 1 <= it.size <= 3
+
+fn example_declaring(piles: SomePiles) -> List<u8> {
+  concat([example, piles.map(pile => "2027-01-08 pile {pile.name}\n").join("")])
+}
 
 test "once piles are declared, the gate refuses just those that the log would" (
   declared: SomePiles,
   pile: SomePile,
 ) with scenarios {
-  log = concat([example, declared.map(name => "2027-01-08 pile {name.name}\n").join("")])
-  entry = "2027-01-08 load T9 {pile.name} 900"
-  reply = ask("gate - 900 {pile.name}", log)
-  after = ask("report -", concat([log, entry]))
-  if declared.is_empty() and pile == :spare {
-    expect reply == never_tipped_on("spare", "2027-01-08")
-    expect after.exit_code == 0
-  } else if declared.is_empty() or declared.has(pile) {
-    emptied = concat([example, "2027-01-08 load T8 spare 1\n2027-01-08 dispose spare 1"])
-    expect reply == ask("gate - 900 {pile.name}", emptied)
-    expect after.exit_code == 0
-  } else {
-    expect reply == refusal("pile {pile.name} hasn't been declared")
-    expect after.exit_code == 2
+  log = example_declaring(declared)
+  is_refused = not declared.has(pile)
+  expect report_after_load(log, pile.name).exit_code == if is_refused { 2 } else { 0 }
+  expect (ask("gate - 900 {pile.name}", log) == refusal("pile {pile.name} hasn't been declared"))
+    == is_refused
+}
+
+test "a declared pile gets the answer that it would without declarations" (declared: SomePiles)
+    with scenarios {
+  for pile in declared {
+    question = "gate - 900 {pile.name}"
+    expect ask(question, example_declaring(declared))
+      == ask(question, example_with_emptied("spare"))
   }
+}
+
+test "with no pile declared, the log takes a new name and the gate doesn't" with scenarios {
+  expect SomePile.all.all(pile => report_after_load(example, pile.name).exit_code == 0)
+  expect ask("gate yard.log 900 spare") == never_tipped_on("spare", "2027-01-08")
+}
+
+test "a pile that has come and gone doesn't change the answer for another" with scenarios {
+  question = "gate - 900 {each("intake", "bay2")}"
+  expect ask(question, example) == ask(question, example_with_emptied("spare"))
 }
 
 test "a period shows a morning over the limit that a pass put right" with scenarios {
