@@ -1,13 +1,7 @@
 import unicode
+import ./helpers { complaint, january }
 
 const permit = Permit { max_waste_kg: 1000, max_days: 10 }
-
-fn january(day: time.Day) -> Date { Date { year: 2027, month: 1, day } }
-
-fn complaint(log: Str) -> Text {
-  _ = replay(log, permit) catch e { return "{e}" }
-  "accepted"
-}
 
 test "each kind of line is read" {
   (words, event) = each(

@@ -4,6 +4,7 @@ import time { Date }
 import ./breaches { Breach, BreachKind }
 import ./events { Event }
 import ./gauge { Gauge }
+import ./helpers { complaint }
 import ./logbook
 import ./movements { Split }
 import ./period { Peak, Period }
@@ -335,33 +336,17 @@ fn Model.expect_words(self, books: Yard) {
   }
 }
 
-test "the answers from a whole log agree with the model at the end of each day" {
-  var rng = random.new(each(0..40))
-  var model = Model {}, evenings = List<Model>(), log = ""
-  for step in 0..100 {
-    while rng.below(5) == 0 {
-      evenings.push(model)
-      model.day += 1
-    }
-
-    event = model.random_event(edit rng, step)
-    if model.apply(event) { log.add("{date_of(model.day)} {log_words(event)}\n") }
-  }
-
-  for evening in evenings + [model] {
-    books = logbook.replay_until(log, permit, date_of(evening.day))
-    evening.expect_matches(books)
-    evening.expect_words(books)
-  }
-}
-
 // The yard at the start of a day, or else just after the entry on a line of the log.
 data Snapshot { model: Model, entry: (Int, Event)? = none }
 
 // Draws a log with blank lines and quiet spells, and lists its moments up to a week after its end.
-fn random_history(edit rng: random.Rng) -> (Text, List<Snapshot>) {
+fn random_history(
+  edit rng: random.Rng,
+  steps: Int,
+  may_declare: Bool = true,
+) -> (Text, List<Snapshot>) {
   var model = Model {}, log = "", moments: List<Snapshot> = [Snapshot { model: Model {} }]
-  for step in 0..100 {
+  for step in 0..steps {
     if rng.below(10) == 0 { log.add("\n") }
     while rng.below(5) == 0 {
       model.day += 1
@@ -369,6 +354,7 @@ fn random_history(edit rng: random.Rng) -> (Text, List<Snapshot>) {
     }
 
     event = model.random_event(edit rng, step)
+    if event is :declare(_) and not may_declare { continue }
     if not model.apply(event) { continue }
     log.add("{date_of(model.day)} {log_words(event)}\n")
     moments.push(Snapshot { model, entry: (log.count("\n"), event) })
@@ -380,6 +366,17 @@ fn random_history(edit rng: random.Rng) -> (Text, List<Snapshot>) {
   }
 
   (log, moments)
+}
+
+test "the answers from a whole log agree with the model at the end of each day" {
+  var rng = random.new(each(0..40))
+  (log, moments) = random_history(edit rng, 100)
+  for day in moments.chunks_by(moment => moment.model.day) {
+    evening = day[day.size - 1].model
+    books = logbook.replay_until(log, permit, date_of(evening.day))
+    evening.expect_matches(books)
+    evening.expect_words(books)
+  }
 }
 
 fn Model.held(self) -> Split {
@@ -456,7 +453,7 @@ fn peak_of(moments: [Snapshot]) -> Peak {
 
 test "a period agrees with the model, wherever it starts and ends" {
   var rng = random.new(each(0..60))
-  (log, moments) = random_history(edit rng)
+  (log, moments) = random_history(edit rng, 100)
   end = moments[moments.size - 1].model.day
   for first in 0..=end {
     last = if first == 0 { end } else { first + rng.below(end - first + 1) }
@@ -470,25 +467,9 @@ test "a period agrees with the model, wherever it starts and ends" {
 
 // The tests from here on only use the model to draw a log that can happen.
 
-// It declares no piles.
-fn random_entries(edit rng: random.Rng, steps: Int) -> List<(Date, Event)> {
-  var model = Model {}, entries = List<(Date, Event)>()
-  for step in 0..steps {
-    if rng.below(5) == 0 { model.day += 1 }
-    event = model.random_event(edit rng, step)
-    if event is not :declare(_) and model.apply(event) { entries.push((date_of(model.day), event)) }
-  }
-
-  entries
-}
-
-fn log_text(entries: [(Date, Event)]) -> Text {
-  entries.map(((date, event)) => "{date} {log_words(event)}\n").join("")
-}
-
 test "sending away a ticket's material takes just that, and leaves all else as it was" {
   var rng = random.new(each(0..40))
-  log = log_text(random_entries(edit rng, 80))
+  (log, _) = random_history(edit rng, 80, may_declare: false)
   was = logbook.replay(log, permit)
   holdings = was.piles.holdings()
   for at, sent in holdings {
@@ -509,16 +490,13 @@ test "sending away a ticket's material takes just that, and leaves all else as i
   }
 }
 
-fn complaint(log: Str) -> Text {
-  _ = logbook.replay(log, permit) catch e { return "{e}" }
-  "accepted"
-}
-
 test "declaring piles refuses a tip on any other name, and changes nothing else" {
   var rng = random.new(each(0..100))
-  entries = random_entries(edit rng, 60)
+  (undeclared_log, moments) = random_history(edit rng, 60, may_declare: false)
   var log = "", declared = List<Text>()
-  for (date, event) in entries {
+  for moment in moments {
+    (_, event) = moment.entry else continue
+    date = date_of(moment.model.day)
     if rng.below(6) == 0 {
       name = ["a", "b", "c", "A"][rng.below(4)]
       declared.push(name)
@@ -541,12 +519,12 @@ test "declaring piles refuses a tip on any other name, and changes nothing else"
   }
 
   expect report.summary(logbook.replay(log, permit))
-    == report.summary(logbook.replay(log_text(entries), permit))
+    == report.summary(logbook.replay(undeclared_log, permit))
 }
 
 test "a period ends as that day's report does, and the next one starts there" {
   var rng = random.new(each(0..40))
-  log = log_text(random_entries(edit rng, 80))
+  (log, _) = random_history(edit rng, 80, may_declare: false)
   for day in 0..25 {
     books = logbook.replay_until(log, permit, date_of(day))
     for_sale = books.for_sale().sum(name => books.piles.kg_in(name))

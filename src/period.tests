@@ -1,9 +1,8 @@
+import ./helpers { january }
 import ./logbook
 import ./movements { Split }
 
 const permit = Permit { max_waste_kg: 1000, max_days: 10 }
-
-fn january(day: time.Day) -> Date { Date { year: 2027, month: 1, day } }
 
 // Leaves 400 kg of waste in intake, and 300 kg and 200 kg of product in type1 and bay2.
 const first_week = """

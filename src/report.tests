@@ -1,4 +1,4 @@
-import time { Date }
+import ./helpers { january }
 import ./logbook
 import ./stock { Kg }
 import ./yard { Permit }
@@ -15,7 +15,7 @@ const log = """
 
 fn yard_on(day: time.Day, max_waste_kg: Kg, later_entries: Str = "") -> Yard {
   permit = Permit { max_waste_kg, max_days: 10 }
-  logbook.replay_until("{log}\n{later_entries}", permit, Date { year: 2027, month: 1, day })
+  logbook.replay_until("{log}\n{later_entries}", permit, january(day))
 }
 
 test "the room on a pile of product leaves that product out, whether the answer is yes or no" {
@@ -116,7 +116,7 @@ test "a period can pass more than an Int can hold, and still adds up" {
     entries.add("2027-01-04 sample S{round} a\n2027-01-04 result S{round} pass\n")
   }
 
-  day = Date { year: 2027, month: 1, day: 4 }
+  day = january(4)
   span = logbook.replay_period(entries, Permit { max_waste_kg: 0, max_days: 0 }, day, day)
   expect period_summary(span).lines()[5..8] == [
     "Delivered       +9,223,372,036,854,775,807 kg                            0 kg",

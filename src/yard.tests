@@ -1,4 +1,4 @@
-fn january(day: time.Day) -> Date { Date { year: 2027, month: 1, day } }
+import ./helpers { january }
 
 // Describes a pile as its status, and then each batch's ticket, day of arrival and weight.
 fn Yard.describe(self, name: Str) -> Text {
