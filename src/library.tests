@@ -41,7 +41,10 @@ test "another project can record a load that arrives crushed" {
   var books = Yard.new(permit)
   books.record(day, :load_crushed("T7", "type1", 18_400))
   expect books.needs_sampling() == ["type1"]
-  expect books == rubble.replay("2027-01-04 load T7 type1 18400 crushed", permit)
+
+  replayed = rubble.replay("2027-01-04 load T7 type1 18400 crushed", permit)
+  expect replayed.piles.holdings() == books.piles.holdings()
+  expect (replayed.today, replayed.delivered_kg) == (day, 18_400)
 }
 
 test "another project is told that old product has no room, and can still record a load on it" {

@@ -28,6 +28,12 @@ test "each kind of line is read" {
   expect parse_line("2027-01-04 {words}") == Entry { date: january(4), event }
 }
 
+test "a replayed line leaves the yard just as recording its event does" {
+  var books = Yard.new(permit)
+  books.record(january(4), :load_crushed("T7", "type1", 18_400))
+  expect replay("2027-01-04 load T7 type1 18400 crushed", permit) == books
+}
+
 test "blank lines, comments, CR LF and a byte-order mark are skipped" {
   books = replay("\u{feff}# January\r\n \r\n2027-01-04 load T1 intake 600\r\n", permit)
   expect books.delivered_kg == 600
