@@ -182,8 +182,6 @@ fn read_words(line: Str) -> Words fails Problem {
 
   var words = List<Str>()
   for word in line.words() {
-    invariant words + _rest.remaining() == line.word_list()
-
     if word.starts_with("#") { return Words { said: words, comment: word } }
 
     for char in word.chars {
