@@ -36,8 +36,8 @@
 - A sample at the lab can no longer pass a pile once the pile has been crushed, has failed another
   sample, or has gained anything that the sample didn't cover, even product.
 - Product stays on sale while a sample is at the lab.
-- A pile that failed may be sampled again, but it isn't listed as needing a sample until it has been
-  crushed again.
+- A pile is listed as needing a sample when it's untested and no sample at the lab could pass it. So
+  one that failed isn't listed until it has been crushed again, though it may be sampled.
 
 ### Piles and names
 - A pile exists from when something is tipped on it until it's empty, and then its name starts
@@ -56,6 +56,8 @@
   is reported ahead of it, and a last entry that's dated too late after it.
 - A log's lines end with LF or CR LF. Any other line break in the middle of a line, such as a CR, a
   form feed or U+2028, is refused, even in a comment.
+- An entry is refused if it's dated before the one above it, or names a sample or a weight that
+  isn't there.
 - A ticket or a sample's name can be used only once, and a sample has one result.
 - A disposal that names a ticket is refused if the pile holds less of that ticket, and the message
   says how much it holds. That's 0 kg if the ticket or the pile is unknown.
@@ -64,6 +66,7 @@
 ### Periods
 - A period's start is the yard before any entry of its first day. A breach that was already under
   way then began at `start of day`, and its Worst leaves out the days before.
+- Most waste held is the most at any moment, on the earliest day to reach it.
 - An entry is one moment, so material isn't judged or counted on its way between two piles.
 - When product becomes waste, Back to waste counts the whole pile that was spoiled, even if only
   part of it was crushed where it lies.

@@ -1,31 +1,45 @@
 # From Rubble to Product
 
-A library, and a command called `rubble`, that replay a recycling yard's log. They say which piles
-still count as waste, what may be sold, what needs sampling and how much more the gate can accept.
-They also account for a period, with every breach of the permit.
+Crushed rubble counts as waste until a test shows that it's a usable product, and a recycling yard's
+permit limits how much waste it may hold and for how long. This project is a library, and a command
+called `rubble`, that replay the yard's log of loads, crushing, moves and tests. They say which
+piles count as waste, what may be sold, what needs sampling and whether another load may come in.
 
-## The command
-Build it with `stet release -o out/rubble`. Give it a log, or `-` for standard input, and the
-permit's two limits: how much waste may be held at once, and for how many days.
+The books keep three rules, and each of them is proved:
+1. Weight is conserved to the kilogram through every move.
+2. Moving or crushing waste never restarts its storage clock.
+3. Adding untested material to a passed pile blocks sales from it until it passes again.
+
+## An example
+Build the command with `stet release -o out/rubble`. In the example's log, three loads come in, and
+some of the rubble is crushed, passes its test and is sold. To get a report, give the command that
+log and the permit's two limits: how much waste may be held at once, and for how many days.
 
 ```console
-$ out/rubble report example/yard.log --max-kg 60000 --max-days 90 --on 2026-12-20
-Yard on 2026-12-20
-Waste held:      49,050 kg of 60,000 kg
-Gate can accept: 10,950 kg
-May be sold:     bay2 (8,000 kg), type1 (10,000 kg)
+$ head -8 example/yard.log
+# Two demolition jobs, crushed for road base. Weights are in kilograms.
+2026-10-01 load T101 intake 18400
+2026-10-02 load T102 intake 21250
+2026-11-16 load T103 intake 19900
+2026-11-17 crush intake type1 30000
+2026-11-17 sample S1 type1
+2026-11-20 result S1 pass
+2026-11-23 sell type1 12000
+$ out/rubble report example/yard.log --max-kg 60000 --max-days 90 --on 2026-11-23
+Yard on 2026-11-23
+Waste held:      29,550 kg of 60,000 kg
+Gate can accept: 30,450 kg
+May be sold:     type1 (18,000 kg)
 Needs sampling:  nothing
 
 Pile       Weight   Oldest  Status
-bay2     8,000 kg  80 days  product
-intake  49,050 kg  79 days  waste, not crushed
-type1   10,000 kg  79 days  product
+intake  29,550 kg  52 days  waste, not crushed
+type1   18,000 kg  53 days  product
 
-Delivered 79,700 kg = on site 67,050 kg + sold 12,000 kg + disposed of 650 kg
-$ out/rubble gate example/yard.log 9000 type1 --max-kg 60000 --max-days 90 --on 2026-12-20
-No: there's room for 950 kg on type1, where a load would turn 10,000 kg of product back into waste
+Delivered 59,550 kg = on site 47,550 kg + sold 12,000 kg + disposed of 0 kg
 ```
 
+## The commands
 | Command | What it says |
 |-|-|
 | `report LOG` | The state of the yard, as above, and any waste that's overdue |
@@ -33,31 +47,36 @@ No: there's room for 950 kg on type1, where a load would turn 10,000 kg of produ
 | `gate LOG KG [PILE]` | Whether a load may come in, to be tipped on that pile |
 | `period LOG FROM` | What came and went from the start of FROM, and when the permit was broken |
 
-Without `--on`, the answer is for today in the local time zone. The exit code is 1 if the gate says
-no, 2 for a mistake in the options or the log, 3 if output was lost, 141 if it went to a pipe that
-was closed, and otherwise 0.
-
-A report describes the end of one day, so earlier breaches are only in a period. Waste that's
-already overdue doesn't close the gate, which only warns of it.
-
-Every command refuses a log whose last entry is dated after today, unless the `--on` day is at least
-as late. Such a date is probably a slip, and the answer would leave that entry out.
-
-Every command also refuses a log of nothing but white space. Start a new yard's log with a comment.
-
-The gate's PILE has to be one that was declared or tipped on by the end of the day that's asked
-about. Any other word is refused, since it may be a slip, so leave PILE out for bare ground. A pile
-that has been emptied is called new.
-
-A load turns a pile of product back into waste, which is timed from its delivery. So **a pile of
-product has no room if any of it is older than the permit allows** on the day that's asked about,
-and the gate's no ends with that weight, as in `, and make 8,000 kg of it overdue`.
+A LOG of `-` is standard input. The answer is for the end of the `--on` day, or else for today in
+the local time zone. The exit code is 1 if the gate says no, 2 for a mistake in the options or the
+log, 3 if output was lost, 141 if it went to a pipe that was closed, and otherwise 0.
 
 In every table, a status ends with `, sample at the lab` if a sample there could pass the pile. If
 none could, but one was taken from material that has reached the pile, it ends with
 `, sample at the lab can only fail it`.
 
+### The gate
+**Without PILE, the gate's answer is only for a load that's tipped on waste or on bare ground.** A
+load turns a pile of product back into waste, so name the pile if it may be one.
+
+```console
+$ out/rubble gate example/yard.log 20000 --max-kg 60000 --max-days 90 --on 2026-11-23
+Yes: there's room for 30,450 kg on a pile of waste or on bare ground
+$ out/rubble gate example/yard.log 20000 type1 --max-kg 60000 --max-days 90 --on 2026-11-23
+No: there's room for 12,450 kg on type1, where a load would turn 18,000 kg of product back into waste
+```
+
+Product that becomes waste is timed from its delivery. So **a pile of product has no room if any of
+it is older than the permit allows** on the day that's asked about, and the gate's no ends with that
+weight, as in `, and make 8,000 kg of it overdue`. Waste that's already overdue doesn't close the
+gate, which only warns of it.
+
+PILE has to be one that was declared or tipped on by the end of the day that's asked about. Any
+other word is refused, since it may be a slip, so leave PILE out for bare ground.
+
 ### A period
+A report describes the end of one day. To see earlier breaches of the permit, ask for a period.
+
 ```console
 $ out/rubble period example/yard.log 2026-11-01 --max-kg 59000 --max-days 90 --on 2027-01-09
 Yard from 2026-11-01 to 2027-01-09
@@ -121,6 +140,10 @@ in the yard, so look through the log yourself for what was sold from the sampled
 **A log that's cut short may go unnoticed.** Unless it's empty or ends in a bad line, what's left is
 taken for the whole log. A last line that's cut inside its weight is read as a lighter one.
 
+**Every command refuses a log whose last entry is dated after today,** unless the `--on` day is at
+least as late. Such a date is probably a slip, and the answer would leave that entry out. A log of
+nothing but white space is refused too, so start a new yard's log with a comment.
+
 The oldest batches leave a pile first, unless a disposal names a ticket. **Name the ticket whenever
 you know which load left,** as when a bad one is sent back. Otherwise the books take off older waste
 that's still there, and may lose its OVERDUE warning. What stays keeps its status and its samples,
@@ -171,84 +194,44 @@ or `may_accept`, which go by the permit alone, and take a name that they don't k
 `rubble.replay_period(log, permit, first_day, last_day)` returns a `Period`, with the command's
 figures in `most_waste`, `movements` and `breaches`. It panics if `first_day` is after `last_day`.
 
-## What's proved, and what's tested
-These are proved of the library, for every yard and event:
-- All that was delivered is in a pile, was sold or was disposed of. Each pile gains or loses just
-  the weight that an event says, and its oldest batches leave first unless a ticket is named. A
-  batch only leaves the pile that an event draws from, and only joins the one that it tips on.
-- A disposal that names a ticket is refused if the pile holds too little of it. It changes no other
-  batch's weight, age or place, and what stays in the pile keeps its status and its samples.
-- Moving, crushing and testing leave the weight and arrival date of every batch as they were. The
-  waste in a batch only goes down by a pass or a disposal.
-- Product can be sold, and waste can't. Adding waste to a pile of product makes it waste, and it's
-  only product again after a pass, or once it has been emptied and refilled with product.
-- When material is mixed, the pile takes the worse status. From worst to best, they are not crushed,
-  failed, untested and product. A pile that's not crushed can't be sampled.
-- A crushed load never stops a pile from being sampled. A pile of waste keeps its status, though an
-  earlier sample can no longer pass it. The whole load counts as waste, from the day it arrived.
-- A pass only counts for a pile if all of it was there to be sampled. A fail makes waste of every
-  pile that the sampled material has reached, and only a sample taken after that can pass them.
-- Once piles are declared, nothing is tipped on any other name, and a declaration lasts.
-- The gate allows just those loads that leave the yard within its weight limit and make no waste
-  overdue at once, and its room is the heaviest of them. That's for a load tipped that day on the
-  pile that you name, or, if you name none, on waste or bare ground.
-- The overdue list has all the waste that's older than the permit allows, with the pile that it's
-  in, and nothing else. The lists of batches and of what may be sold are exact too.
-- A pile is listed as needing a sample just when it's untested and no sample at the lab could pass
-  it. So a failed pile isn't listed.
-- An event is only refused for the reasons in NOTES.md, for coming out of order, or for naming a
-  sample or a weight that isn't there. One that's refused changes nothing. The rules on what a name
-  may contain apply only to a log and to the gate's PILE, and `record` doesn't check them.
+## What's proved, and what's only tested
+The three rules at the top are proved for every yard and every event. They come first among the
+claims of `Yard.record`, in src/yard/recording.stet. These are proved too:
+- **The books.** An event moves just the weight that it says, oldest batches first unless it names
+  a ticket. One that's refused changes nothing. A pile has the status of its worst part, and waste
+  is never sold. A pass only counts for a pile that was all there to be sampled, and a fail follows
+  the sampled material. Once piles are declared, nothing is tipped on any other name.
+- **The permit.** The gate allows just those loads that leave the yard within its weight limit and
+  make no waste overdue at once, if they're tipped that day where it was told. The overdue list has
+  all the waste that's too old, and no other.
+- **The log.** If a log is accepted, each of its entries up to the day that's asked about is
+  recorded once, in order and as it's written.
+- **A period.** The days and weights of its breaches and of its most waste held are exact. Each
+  column adds up from what the yard held at the start to what it held at the end.
+- **The answers.** When a command answers, it's for the log, the limits and the days that were
+  given, and leaves out no entry that's dated after today. The figures, statuses and warnings that
+  `report`, `batches` and `gate` print are those of the books, and so is the gate's yes or no.
 
-These are proved of a log, whenever it's accepted:
-- Each line is read as the event that it spells out, up to its first word that starts with `#`.
-  If that word follows a disposal's weight, it's a `#` by itself.
-- The yard has recorded each entry once and in order. With `--on`, it has those up to the end of
-  that day, and none from after it.
+These are only tested:
+- A good log is accepted and gets its answer, and a bad line is refused with the right message, even
+  after the `--on` day. That includes a name with a control character or an invisible one in it,
+  which the library's `record` doesn't check.
+- The gate's PILE means the same pile as it would in the log.
+- The tables have the right headings and layout, and list batches in order.
+- A period is printed correctly, and refuses the same logs and ends on the same weights as a report.
+  Its rows from Delivered to Disposed of, and its line numbers, are right.
+- The options, the file and today's date are read correctly, and `main` ends with the right code.
 
-These are proved of a period's figures before they're printed, whenever its log is accepted:
-- The yard is judged at the start of each of its days, and after each of its entries. A day is
-  listed under a kind of breach just when the permit was broken in that way at one of those moments.
-- Consecutive days with one kind of breach make one row, and the rows are in order. Worst is the
-  row's largest breach at any moment, and Began is its first moment in breach.
-- Most waste held is the most at any moment, on the earliest day to reach it.
-- Each column adds up from start to end. The start is what the yard held after all the entries
-  before the first day, and the end is what it held after those up to the end of the last.
+The tests also compare the library and the answers with a model that follows each kilogram.
+Overflow, indexes and internal preconditions are checked at run time, and the proofs say nothing
+about a run that fails such a check. To check everything, run `stet prove --thorough` and then
+`stet test --thorough --scripts`.
 
-These are proved of what the command prints, whenever it gets as far as an answer:
-- The answer is for the log that was read, the two limits and the days that were asked about. It
-  leaves out no entry that's dated after today, and the log wasn't empty or all white space.
-- The gate's answer is right word for word. Its figure is the room on the pile that was named, and
-  the command ends with 0 for yes and 1 for no. It never answers for a pile that the log hadn't
-  declared or tipped on by that day, nor for an undeclared one if any pile has been declared.
-- The report and the gate both say OVERDUE just when some waste is overdue, and give its whole
-  weight, however full the yard is.
-- The report says OVER THE LIMIT just when the waste is more than the limit, and by how much. Its
-  other headlines are right, and its balance adds up.
-- `report` has a row for each pile and each overdue part of a batch, and `batches` has one for each
-  part of a batch. A row gives the right weight, age and status, and says what a sample at the lab
-  could do. No result changes the status of a pile that showed no sample at the lab.
+## Size and speed
+A report on a million ordinary entries takes about a second and 100 MB. It takes more when a lot is
+still on site: a million overdue loads take about 700 MB in one pile, and 4 seconds and 1 GB if each
+has a pile of its own. A period takes up to about three times as long as a report.
 
-The proofs stop at these, which are only tested:
-- That a whole log is accepted just when all of its lines are good, even those after the `--on` day.
-  A single well-formed line is proved to be read if its names are in ASCII and it has no line break.
-- That a command does answer when the log isn't empty or dated too late, and that a bad line is
-  reported ahead of a late date.
-- The refusal of control characters, invisible ones and stray line breaks, that the gate's PILE
-  means the same pile as it would in the log, and the wording and figures of every error.
-- The order in which batches are listed, and the tables' headings and layout.
-- A period's rows from Delivered to Disposed of, since only their sum is proved. Also the line
-  number in Began, the printing of a period, and that `period` and `report` refuse the same logs and
-  end on the same weights.
-- Reading the options and the file, finding today's date, and `main`, which passes on the exit code
-  or turns a failure into 2 or 3.
-
-The library, and what `report`, `batches` and `gate` print, are also compared with a model that
-follows each kilogram. Overflow, indexes and the library's internal preconditions are checked at run
-time, and the proofs say nothing about a run that fails such a check.
-
-A log of a million entries takes about a second and 100 MB, or up to two seconds and 700 MB if
-they're all loads that are still on site. An event takes longer the more batches it moves, and the
-more samples of that material still have no result. A result takes longer the more piles there are.
-A period takes up to about three times as long as a report, or a quarter of a second for ten years
-and 200,000 entries.
+An event takes longer the more batches it moves, and the more samples of that material still have no
+result. A result takes longer the more piles there are. If one of those keeps growing, the time
+grows with the square of the log's length.
