@@ -202,8 +202,8 @@ claims of `Yard.record`, in src/yard/recording.stet. These are proved too:
   is never sold. A pass only counts for a pile that was all there to be sampled, and a fail follows
   the sampled material. Once piles are declared, nothing is tipped on any other name.
 - **The permit.** The gate allows just those loads that leave the yard within its weight limit and
-  make no waste overdue at once, if they're tipped that day where it was told. The overdue list has
-  all the waste that's too old, and no other.
+  make no waste overdue at once. That's for a load tipped that day on PILE, or without PILE, on
+  waste or bare ground. The overdue list has all the waste that's too old, and no other.
 - **The log.** If a log is accepted, each of its entries up to the day that's asked about is
   recorded once, in order and as it's written.
 - **A period.** The days and weights of its breaches and of its most waste held are exact. Each
